@@ -1,0 +1,24 @@
+# Notes
+
+## Open questions
+- **What is a rise in susceptibility measured from?** SPEC.md speaks both of a jump after a heating
+  and of the room-temperature value. A rise from either one, the room-temperature reading or the
+  reading just before, stops the specimen. So a slow creep stops it, and so does a jump after a dip.
+- **What is the fraction of, when the room-temperature susceptibility isn't positive?** A
+  diamagnetic rock's is negative, so the fraction is taken of its size, without the sign. If it's
+  exactly zero, any rise stops the specimen.
+- **What are the lab's numbers?** SPEC.md gives none, so they're options, and the defaults are
+  guesses at common practice.
+- **Should a specimen stop when almost no magnetization remains?** SPEC.md doesn't say so, and it
+  doesn't. The technician ends it.
+
+## Rules that must always hold
+1. Each proposed temperature is above the last one, and no more than the oven's maximum.
+2. Each step is a whole number of degrees, between the lab's smallest and largest step.
+3. A rise in susceptibility beyond the set fraction of the room-temperature value always stops the
+   specimen.
+4. A stopped specimen gets no further proposal, and no specimen is stopped without a reason.
+5. The remaining fraction at each step is the length of that step's magnetization over the length
+   of the first.
+6. A line that the console refuses changes nothing.
+7. Steps are small where the magnetization is falling fast, and larger where it's flat.
