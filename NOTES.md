@@ -22,3 +22,7 @@
    of the first.
 6. A line that the console refuses changes nothing.
 7. Steps are small where the magnetization is falling fast, and larger where it's flat.
+
+## Other rules
+- Susceptibilities are compared exactly, and a rise of exactly the limit is allowed. One with more
+  than 12 digits before the point or 18 after it is refused, and never rounded.
