@@ -26,3 +26,5 @@
 ## Other rules
 - Susceptibilities are compared exactly, and a rise of exactly the limit is allowed. One with more
   than 12 digits before the point or 18 after it is refused, and never rounded.
+- A step that would pass the oven's maximum is cut short to reach it. If less than the smallest step
+  is left, the specimen is finished, even a few degrees below the maximum.
