@@ -28,3 +28,5 @@
   than 12 digits before the point or 18 after it is refused, and never rounded.
 - A step that would pass the oven's maximum is cut short to reach it. If less than the smallest step
   is left, the specimen is finished, even a few degrees below the maximum.
+- The first heating is the largest step, since no rate is known yet.
+- The first magnetization can't be zero. A remaining fraction may be above 1, and is reported so.

@@ -1,0 +1,129 @@
+// One specimen's steps so far, and what to do with it next.
+import ./lab { Celsius, Degrees, Lab }
+import ./pacing
+import ./reading { Reading }
+import ./susceptibility { rose_beyond }
+
+pub data Step { temperature: Celsius, reading: Reading, remaining: F64 }
+
+// `altered` holds the earlier step that the susceptibility rose from.
+pub type Advice = heat_to(Celsius) | altered(since: Step) | oven_limit
+
+pub table Refusal | message: Str {
+  unmagnetized    | "the first magnetization can't be zero, since the others are divided by it"
+  out_of_scale    | "that magnetization is too large to work with"
+  stopped         | "the specimen has been stopped"
+}
+
+// The first step is the one at room temperature.
+pub type Specimen {
+  pub readonly lab: Lab,
+  pub readonly steps: List<Step>,
+  pub readonly advice: Advice,
+} where steps.size > 0
+  // Every proposal is a step that the lab allows, and so was every heating so far.
+  claim if @advice is :heat_to(next) { is_allowed(@lab, @steps[@steps.size - 1].temperature, next) }
+  claim every at in 1..@steps.size {
+    is_allowed(@lab, @steps[at - 1].temperature, @steps[at].temperature)
+  }
+
+  // It's called altered exactly when the latest step shows that, and no step follows such a one.
+  claim (@advice is :altered(_)) == shows_alteration(@lab, @steps, @steps.size - 1)
+  claim every at in 0..@steps.size - 1 { not shows_alteration(@lab, @steps, at) }
+
+  // The only other reason to stop is that the oven can't go a step higher.
+  claim if @advice is :oven_limit {
+    @steps[@steps.size - 1].temperature + @lab.min_step > @lab.oven_max
+  }
+
+  claim every step in @steps {
+    identical(
+      step.remaining,
+      step.reading.magnetization.length() / @steps[0].reading.magnetization.length(),
+    )
+  }
+
+spec fn is_allowed(lab: Lab, last: Int, next: Int) -> Bool {
+  last < next <= lab.oven_max and lab.min_step <= next - last <= lab.max_step
+}
+
+spec fn shows_alteration(lab: Lab, steps: [Step], at: Int) -> Bool {
+  if not 0 < at < steps.size { return false }
+  room = steps[0].reading.susceptibility
+  previous = steps[at - 1].reading.susceptibility
+  now = steps[at].reading.susceptibility
+  rose_beyond(room, now, lab.max_rise, room) or rose_beyond(previous, now, lab.max_rise, room)
+}
+
+// Starts from the room-temperature reading. No rate is known yet, so it proposes the largest step.
+pub fn Specimen.new(lab: Lab, reading: Reading) -> Specimen {
+  claim if succeeds { result.lab == lab and result.steps.size == 1 }
+  claim if succeeds { result.first().temperature == lab.room }
+  claim if succeeds { identical(result.first().reading, reading) }
+
+  if reading.magnetization.length() == 0.0 { fail Refusal.unmagnetized }
+  first = measure(lab.room, reading, reading)
+  Specimen { lab, steps: [first], advice: advise_heating(lab, lab.room, lab.max_step) }
+}
+
+pub fn Specimen.first(self) -> Step { @steps[0] }
+pub fn Specimen.latest(self) -> Step { @steps[@steps.size - 1] }
+
+// Takes the reading that was made after heating to the proposed temperature.
+pub fn Specimen.record(edit self, reading: Reading) {
+  // A stopped specimen stays stopped, and a refusal changes nothing.
+  claim if old @advice is not :heat_to(_) { fails }
+  claim if fails { identical(self, old self) }
+
+  // Any other reading is taken, if a float can hold its remaining fraction.
+  claim if old @advice is :heat_to(_) {
+    succeeds
+      == reading.magnetization.fraction_of((old self).first().reading.magnetization).is_finite()
+  }
+
+  // The reading is added as it was given, at the temperature that was proposed.
+  claim if succeeds {
+    @lab == old @lab and identical(@steps, old @steps + [@latest()])
+  }
+
+  claim if succeeds {
+    old @advice is :heat_to(proposed) and @latest().temperature == proposed
+  }
+
+  claim if succeeds { identical(@latest().reading, reading) }
+
+  :heat_to(temperature) = @advice else fail Refusal.stopped
+  step = measure(temperature, reading, @first().reading)
+  @advice = advise(@lab, @first(), @latest(), step)
+  @steps.push(step)
+}
+
+fn measure(temperature: Celsius, reading: Reading, first: Reading) -> Step {
+  remaining = reading.magnetization.fraction_of(first.magnetization)
+  if not remaining.is_finite() { fail Refusal.out_of_scale }
+  Step { temperature, reading, remaining }
+}
+
+fn advise(lab: Lab, first: Step, previous: Step, latest: Step) -> Advice {
+  if has_altered(lab, first, first, latest) { return :altered(first) }
+  if has_altered(lab, first, previous, latest) { return :altered(previous) }
+
+  // This goes by the vectors' difference and not by their lengths, which can hold steady or grow
+  // while one of two opposed components is being removed.
+  removed = previous.reading.magnetization - latest.reading.magnetization
+  change = removed.fraction_of(first.reading.magnetization)
+  step = pacing.step_after(lab, latest.temperature - previous.temperature, change)
+  advise_heating(lab, latest.temperature, step)
+}
+
+fn has_altered(lab: Lab, first: Step, since: Step, latest: Step) -> Bool {
+  latest.reading.susceptibility.is_too_far_above(
+    since.reading.susceptibility,
+    lab.max_rise,
+    room: first.reading.susceptibility,
+  )
+}
+
+fn advise_heating(lab: Lab, last: Celsius, step: Degrees) -> Advice {
+  if pacing.next_temperature(lab, last, step) is some(next) { :heat_to(next) } else { :oven_limit }
+}

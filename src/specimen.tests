@@ -1,0 +1,55 @@
+// Returns the specimen after these readings, of which the first is at room temperature.
+fn after(lines: [Str], lab: Lab = Lab {}) -> Specimen {
+  var specimen = Specimen(lab, Reading.parse(lines[0]))
+  for line in lines[1..] { specimen.record(Reading.parse(line)) }
+  specimen
+}
+
+fn advice_for(susceptibilities: [Int], lab: Lab = Lab {}) -> Advice {
+  lines = susceptibilities.map(value => "1 0 0 {value}")
+  after(lines.map(line => line[..]), lab).advice
+}
+
+test "steps shrink while the magnetization falls, and grow when it levels off" {
+  specimen = after(["100 0 0 1", "99 0 0 1", "89 0 0 1", "50 0 0 1", "48 0 0 1", "48 0 0 1"])
+  expect specimen.steps.map(step => step.temperature) == [20, 70, 120, 145, 155, 180]
+  expect specimen.steps.map(step => step.remaining) == [1.0, 0.99, 0.89, 0.5, 0.48, 0.48]
+  expect specimen.advice == :heat_to(230)
+}
+
+test "a magnetization that swings round gets a small step, though its length holds" {
+  specimen = after(["3 4 0 1", "0 4 3 1"])
+  expect specimen.latest().remaining == 1.0
+  expect specimen.advice == :heat_to(80)
+}
+
+test "a slow creep above the room-temperature value stops it" {
+  expect advice_for([100, 110, 120]) == :heat_to(170)
+  expect advice_for([100, 110, 120, 121]) is :altered(since) and since.temperature == 20
+}
+
+test "a jump after a dip stops it" {
+  expect advice_for([100, 60, 80]) == :heat_to(170)
+  expect advice_for([100, 60, 81]) is :altered(since) and since.temperature == 70
+}
+
+test "alteration is reported even at the oven's maximum" {
+  expect advice_for([100, 100], Lab { oven_max: 70 }) == :oven_limit
+  expect advice_for([100, 200], Lab { oven_max: 70 }) is :altered(_)
+}
+
+test "a stopped specimen takes no more readings" {
+  expect advice_for([100, 200, 100]) fails Refusal.stopped
+  expect advice_for([100, 100, 100], Lab { oven_max: 70 }) fails Refusal.stopped
+}
+
+test "only the first magnetization can't be zero" {
+  expect after(["0 -0 0 1"]) fails Refusal.unmagnetized
+  expect after(["1 0 0 1", "0 0 0 1"]).latest().remaining == 0.0
+}
+
+test "a fraction that a float can't hold is refused" {
+  expect after(["1.5e308 1.5e308 0 1"]) fails Refusal.out_of_scale
+  expect after(["1e-300 0 0 1", "1e300 0 0 1"]) fails Refusal.out_of_scale
+  expect after(["1e308 0 0 1", "-1e308 0 0 1"]).advice == :heat_to(80)
+}
