@@ -30,3 +30,6 @@
   is left, the specimen is finished, even a few degrees below the maximum.
 - The first heating is the largest step, since no rate is known yet.
 - The first magnetization can't be zero. A remaining fraction may be above 1, and is reported so.
+- After a refused line, the next line is taken for the same temperature, from a pipe or a file too.
+  A blank line is refused, and so are commas, which could be decimal points.
+- An accepted reading can't be taken back, since that could restart a stopped specimen.

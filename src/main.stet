@@ -1,9 +1,25 @@
 // The console of the next heating step advisor.
 import cli
+import io
 import ./lab { Lab }
+import ./session { Session }
+
+fn converse(lab: Lab) {
+  var session = Session(lab), input = io.stdin()
+  Console.print(session.opening())
+  while session.awaited() is some(temperature) {
+    line = input.read_line()?.utf8_lossy() else "done"
+    reply = session.answer(line) catch refused {
+      "Not accepted: {refused.reason}.\nType the reading for {temperature} °C again."
+    }
+
+    Console.print(reply)
+  }
+}
 
 fn main() -> u8 {
   lab = cli.read<Lab>("advisor") catch e { return cli.report(e) }
-  Console.print("Steps of {lab.min_step} to {lab.max_step} °C, up to {lab.oven_max} °C.")
+  converse(lab) catch e { return io.report(2, "advisor: {e}") }
+
   0
 }

@@ -9,13 +9,6 @@ fn expect_bad_option(arguments: Str, message: Str) {
   expect outcome.stderr.contains(message)
 }
 
-test "the lab's settings come from the options" with scenarios {
-  with_tool(() => {
-    expect run_command("--min-step 5 --max-step 25 --oven-max 600")
-      == CommandResult { stdout: "Steps of 5 to 25 °C, up to 600 °C.\n" }
-  })
-}
-
 test "settings that can't work are refused" with scenarios {
   with_tool(() => {
     expect_bad_option("--min-step 0", "has to be at least 1")
@@ -25,5 +18,78 @@ test "settings that can't work are refused" with scenarios {
     expect_bad_option("--oven-max 29", "there's no room for a step")
     expect_bad_option("--max-rise 20", "has to be a fraction from 0 to 1")
     expect_bad_option("--max-rise -0.1", "has to be a fraction from 0 to 1")
+  })
+}
+
+// Returns the lines that follow the three opening ones.
+fn replies(arguments: Str, input: [u8]) -> List<Text> {
+  outcome = run_command(arguments, input)
+  expect outcome.exit_code == 0 and outcome.stderr == ""
+  outcome.stdout.lines()[3..].map(line => copy line)
+}
+
+test "a specimen goes up to the oven's maximum" with scenarios {
+  stdout = """
+    Steps are 5 to 40 °C, up to 90 °C. Susceptibility may rise by 12.5%.
+    Type each reading as x y z susceptibility, or type done to finish.
+    Measure at room temperature, 25 °C.
+    25 °C: remaining 1.0000, susceptibility 0.00012
+    Heat to 65 °C, cool, and measure.
+    65 °C: remaining 0.9000, susceptibility 0.000135
+    Heat to 85 °C, cool, and measure.
+    85 °C: remaining 0.8900, susceptibility 0.00011
+    Heat to 90 °C, cool, and measure.
+    90 °C: remaining 0.5000, susceptibility 0.00011
+    Finished: another step would pass the oven's maximum of 90 °C.
+
+    """
+  with_tool(() => {
+    expect run_command(
+      "--room 25 --min-step 5 --max-step 40 --oven-max 90 --max-rise 0.125",
+      input: "6 0 8 1.2e-4\n5.4 0 7.2 1.35e-4\n5.34 0 7.12 1.1e-4\n3 0 4 1.1e-4\n",
+    ) == CommandResult { stdout }
+  })
+}
+
+test "a jump stops the specimen, says why, and nothing follows" with scenarios {
+  with_tool(() => {
+    expect replies("", "3 4 0 100\n3 4 0 90\n0 0 1 115\n0 0 1 100\n")[3..] == [
+      "Heat to 120 °C, cool, and measure.",
+      "120 °C: remaining 0.2000, susceptibility 115",
+      "STOP: new magnetic minerals are forming. Don't heat this specimen again.",
+      "Susceptibility rose from 90 at 70 °C to 115 at 120 °C.",
+      "That rise is more than 20% of the room-temperature value, 100.",
+    ]
+  })
+}
+
+test "done or the end of the input finishes the session" with scenarios {
+  with_tool(() => {
+    expect replies("", each("", "done\n1 0 0 1\n")) == ["Finished by the technician."]
+    expect replies("", each("1 0 0 1", "1 0 0 1\r\n Done \r\n1 0 0 9\r\n")) == [
+      "20 °C: remaining 1.0000, susceptibility 1",
+      "Heat to 70 °C, cool, and measure.",
+      "Finished by the technician.",
+    ]
+  })
+}
+
+test "a refused line is asked for again" with scenarios {
+  with_tool(() => {
+    expect replies("", concat(["0 0 0 1\n2 0 0 1\n\n1 ", [0xff], " 0 1\n1 0 0 l\n1 0 0 1\n"])) == [
+      "Not accepted: the first magnetization can't be zero, since the others are divided by it.",
+      "Type the reading for 20 °C again.",
+      "20 °C: remaining 1.0000, susceptibility 1",
+      "Heat to 70 °C, cool, and measure.",
+      "Not accepted: expected 4 numbers with spaces between them, but found 0.",
+      "Type the reading for 70 °C again.",
+      "Not accepted: y has to be a number, such as -1.5 or 2.4e-6.",
+      "Type the reading for 70 °C again.",
+      "Not accepted: the susceptibility isn't a number.",
+      "Type the reading for 70 °C again.",
+      "70 °C: remaining 0.5000, susceptibility 1",
+      "Heat to 80 °C, cool, and measure.",
+      "Finished by the technician.",
+    ]
   })
 }

@@ -1,0 +1,79 @@
+// The conversation about one specimen. It takes typed lines and returns the text to print.
+import ./lab { Celsius, Lab }
+import ./reading { Reading }
+import ./specimen { Specimen, Step }
+
+pub type Session { lab: Lab, specimen: Specimen? = none, is_done: Bool = false }
+
+pub data Refused { reason: Text }
+
+pub fn Session.new(lab: Lab) -> Session { Session { lab } }
+
+pub fn Session.opening(self) -> Text {
+  """
+    Steps are {@lab.min_step} to {@lab.max_step} °C, up to {@lab.oven_max} °C. Susceptibility may rise by {allowed_rise(@lab)}.
+    Type each reading as x y z susceptibility, or type done to finish.
+    Measure at room temperature, {@lab.room} °C.
+    """
+}
+
+// Returns the temperature whose reading comes next, or none if the session is over.
+pub fn Session.awaited(self) -> Celsius? {
+  if @is_done { return none }
+  specimen = @specimen else return @lab.room
+  if specimen.advice is :heat_to(next) { next } else { none }
+}
+
+// Takes a reading or the word "done", and returns the reply.
+pub fn Session.answer(edit self, line: Str) -> Text fails Refused {
+  claim if fails { identical(self, old self) }
+
+  if line.trim().equals_no_case_ascii("done") {
+    @is_done = true
+    return "Finished by the technician."
+  }
+
+  reading = Reading.parse(line) catch typo { fail Refused { reason: typo.message() } }
+  @record(reading) catch refusal { fail Refused { reason: refusal.message } }
+}
+
+fn Session.record(edit self, reading: Reading) -> Text {
+  if edit @specimen is some(specimen) {
+    specimen.record(reading)
+    return report(specimen)
+  }
+
+  specimen = Specimen(@lab, reading)
+  @specimen = specimen
+  report(specimen)
+}
+
+fn report(specimen: Specimen) -> Text {
+  step = specimen.latest()
+  advice = match specimen.advice {
+    :heat_to(next) => "Heat to {next} °C, cool, and measure."
+    :altered(since) => alteration(specimen, since)
+    :oven_limit =>
+      "Finished: another step would pass the oven's maximum of {specimen.lab.oven_max} °C."
+  }
+
+  """
+    {step.temperature} °C: remaining {step.remaining.to_fixed(4)}, susceptibility {step.reading.susceptibility}
+    {advice}
+    """
+}
+
+fn alteration(specimen: Specimen, since: Step) -> Text {
+  room = specimen.first().reading.susceptibility
+  """
+    STOP: new magnetic minerals are forming. Don't heat this specimen again.
+    Susceptibility rose from {susceptibility_at(since)} to {susceptibility_at(specimen.latest())}.
+    That rise is more than {allowed_rise(specimen.lab)} of the room-temperature value, {room}.
+    """
+}
+
+fn susceptibility_at(step: Step) -> Text {
+  "{step.reading.susceptibility} at {step.temperature} °C"
+}
+
+fn allowed_rise(lab: Lab) -> Text { (lab.max_rise * 100).text().without_trailing_zeros() + "%" }
