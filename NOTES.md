@@ -33,3 +33,4 @@
 - After a refused line, the next line is taken for the same temperature, from a pipe or a file too.
   A blank line is refused, and so are commas, which could be decimal points.
 - An accepted reading can't be taken back, since that could restart a stopped specimen.
+- The history of typed readings lasts for one session, and nothing is saved.

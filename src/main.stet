@@ -1,14 +1,15 @@
 // The console of the next heating step advisor.
 import cli
 import io
+import ./keyboard { Keyboard }
 import ./lab { Lab }
 import ./session { Session }
 
 fn converse(lab: Lab) {
-  var session = Session(lab), input = io.stdin()
+  var session = Session(lab), keyboard = Keyboard()
   Console.print(session.opening())
   while session.awaited() is some(temperature) {
-    line = input.read_line()?.utf8_lossy() else "done"
+    line = keyboard.read_line(typed => session.objection(typed)) else "done"
     reply = session.answer(line) catch refused {
       "Not accepted: {refused.reason}.\nType the reading for {temperature} °C again."
     }

@@ -1,5 +1,6 @@
 // These tests run the real main on a simulated machine.
-import server/scenarios { CommandResult, run_command }
+import extra/tui
+import server/scenarios { CommandResult, HostProcess, becomes_true, run_command, start_command }
 
 fn with_tool(scene: fn()) { scenarios.run(main, autostart: false, scene) }
 
@@ -91,5 +92,64 @@ test "a refused line is asked for again" with scenarios {
       "Heat to 80 °C, cool, and measure.",
       "Finished by the technician.",
     ]
+  })
+}
+
+fn screen(app: HostProcess) -> Text {
+  var pane = tui.Pane.new(80, 24, 0)
+  _ = pane.push(app.terminal_output().bytes)
+  pane.frame(0).text()
+}
+
+// Types the keys, and waits for the screen to show the text.
+fn press(app: HostProcess, keys: Str, expected: Str) {
+  app.type_text(keys)
+  expect becomes_true(1s, () => screen(app).contains(expected))
+}
+
+const up = "\u{1b}[A"
+const backspace = "\u{7f}"
+const control_c = "\u{3}"
+const control_d = "\u{4}"
+
+test "at a terminal, a bad line stays to be mended, and an earlier one can be recalled"
+    with scenarios {
+  with_tool(() => {
+    app = start_command("", has_terminal: true)
+    press(app, "", ">")
+    press(app, "3 4 0\r", "expected 4 numbers")
+    press(app, " 100\r", "Heat to 70 °C")
+    press(app, "{up}{backspace}5\r", "70 °C: remaining 1.0000, susceptibility 105")
+    press(app, "{up}{up}0\r", "rose from 100 at 20 °C to 1000 at 120 °C")
+    expect app.wait_for_exit(1s) == 0
+  })
+}
+
+test "Ctrl-C drops the line, and Ctrl-D finishes" with scenarios {
+  with_tool(() => {
+    app = start_command("", has_terminal: true)
+    press(app, "", ">")
+    press(app, "0 0 0 1\r", "the first magnetization can't be zero")
+    press(app, "{control_c}1 0 0 7\r", "20 °C: remaining 1.0000, susceptibility 7")
+    press(app, control_d, "Finished by the technician.")
+    expect app.wait_for_exit(1s) == 0
+  })
+}
+
+test "a dumb terminal gets plain lines" with scenarios {
+  with_tool(() => {
+    app = start_command("TERM=dumb", has_terminal: true)
+    press(app, "1 0 0\r", "Type the reading for 20 °C again.")
+    press(app, "1 0 0 1\r", "Heat to 70 °C")
+    press(app, "done\r", "Finished by the technician.")
+    expect app.wait_for_exit(1s) == 0
+  })
+}
+
+test "piped readings are used even when there's a terminal" with scenarios {
+  with_tool(() => {
+    app = start_command("", piped_input: "1 0 0 1\n".bytes, has_terminal: true)
+    expect app.wait_for_exit(1s) == 0
+    expect screen(app).contains("Heat to 70 °C")
   })
 }

@@ -37,6 +37,13 @@ pub fn Session.answer(edit self, line: Str) -> Text fails Refused {
   @record(reading) catch refusal { fail Refused { reason: refusal.message } }
 }
 
+// Returns why `answer` would refuse this line, or none if it wouldn't.
+pub fn Session.objection(self, line: Str) -> Text? {
+  var trial = copy self
+  _ = trial.answer(line) catch refused { return refused.reason }
+  none
+}
+
 fn Session.record(edit self, reading: Reading) -> Text {
   if edit @specimen is some(specimen) {
     specimen.record(reading)
