@@ -3,3 +3,32 @@
 set -eu
 
 "$PROGRAM" --help | grep -qF -- '--oven-max'
+
+# The example in README.md.
+printf '6 0 8 100\n5.9 0 7.9 101\n5.3 0 7.1 104\n5 0 6.6 131\n' | "$PROGRAM" > out
+diff - out <<'END'
+Steps are 10 to 50 °C, up to 700 °C. Susceptibility may rise by 20%.
+Type each reading as x y z susceptibility, or type done to finish.
+Measure at room temperature, 20 °C.
+20 °C: remaining 1.0000, susceptibility 100
+Heat to 70 °C, cool, and measure.
+70 °C: remaining 0.9860, susceptibility 101
+Heat to 120 °C, cool, and measure.
+120 °C: remaining 0.8860, susceptibility 104
+Heat to 145 °C, cool, and measure.
+145 °C: remaining 0.8280, susceptibility 131
+STOP: new magnetic minerals are forming. Don't heat this specimen again.
+Susceptibility rose from 100 at 20 °C to 131 at 145 °C.
+That rise is more than 20% of the room-temperature value, 100.
+END
+
+# Far more steps than any oven has room for.
+yes '1 2 3 100' | "$PROGRAM" --room 0 --min-step 1 --max-step 1 --oven-max 200000 > out
+test "$(grep -c '^Heat to' out)" = 200000
+tail -n 1 out | grep -qF "the oven's maximum of 200000"
+
+# Input that can't be read is an error, and not the end of the session.
+code=0
+"$PROGRAM" < . > out 2> err || code=$?
+test "$code" = 2
+test "$(grep -c Finished out)" = 0

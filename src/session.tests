@@ -1,0 +1,64 @@
+// Plays generated sessions, and checks SPEC.md's rules on the text that the technician sees.
+import ./lab { Fraction }
+
+type Component = Int where -9 <= it <= 9
+type Count = Int where -3 <= it <= 12
+type Typed = reading(Component, Component, Component, Count) | same_again | typo
+
+type Span = Int where 0 <= it <= 200
+type Percent = Int where 0 <= it <= 100
+
+// Returns the word that follows `label`, without any comma at its end.
+fn word_after(text: Str, label: Str) -> Str? {
+  rest = try text.cut_text(label).1
+  (try rest.words().first()).trim_suffix(",")
+}
+
+fn plain_length(x: Int, y: Int, z: Int) -> F64 { F64(x * x + y * y + z * z).sqrt() }
+
+test "what's printed keeps the rules" (
+  least: Span,
+  spread: Span,
+  headroom: Span,
+  percent: Percent,
+  room_value: Count,
+  lines: List<Typed>,
+) {
+  min_step = least + 1
+  max_step = min_step + spread
+  oven_max = 20 + min_step + 5 * headroom
+  max_rise = Fraction.units(percent * 10_000)
+  var session = Session(Lab { room: 20, oven_max, min_step, max_step, max_rise })
+
+  var temperature = 20, previous = (2, 3, 6, room_value)
+  for typed in [Typed.same_again] + lines {
+    expect session.awaited() == temperature
+    (x, y, z, value) = match typed {
+      :reading(a, b, c, count) => (a, b, c, count)
+      :same_again => previous
+      :typo => {
+        expect session.answer("1 2 3") fails Refused { .. }
+        continue
+      }
+    }
+
+    reply = session.answer("{x} {y} {z} {value}")
+    expect reply.starts_with("{temperature} °C: ")
+    expect word_after(reply, "remaining ") == (plain_length(x, y, z) / 7.0).to_fixed(4)[..]
+
+    rise = value - min(room_value, previous.3)
+    is_altered = rise * 100 > percent * room_value.abs()
+    expect reply.contains("STOP") == is_altered
+    if is_altered or temperature + min_step > oven_max {
+      expect not reply.contains("Heat to") and session.awaited() is none
+      expect session.answer("2 3 6 {room_value}") fails Refused { .. }
+      return
+    }
+
+    next = word_after(reply, "Heat to ")?.to_int() else panic("there's no proposal")
+    expect temperature < next <= oven_max
+    expect min_step <= next - temperature <= max_step
+    temperature = next
+    previous = (x, y, z, value)
+  }
+}
