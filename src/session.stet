@@ -27,7 +27,9 @@ pub fn Session.awaited(self) -> Celsius? {
 // Takes a reading or the word "done", and returns the reply.
 pub fn Session.answer(edit self, line: Str) -> Text fails Refused {
   claim if fails { identical(self, old self) }
+  claim if (old self).awaited() is none { fails }
 
+  if @awaited() is none { fail Refused { reason: "the session is over" } }
   if line.trim().equals_no_case_ascii("done") {
     @is_done = true
     return "Finished by the technician."

@@ -62,3 +62,10 @@ test "what's printed keeps the rules" (
     previous = (x, y, z, value)
   }
 }
+
+test "a specimen that the technician has finished gets no further proposal" {
+  var session = Session(Lab {})
+  _ = session.answer("1 0 0 1")
+  _ = session.answer("done")
+  expect session.answer("1 0 0 1") fails Refused { .. }
+}
