@@ -31,7 +31,7 @@ fn replies(arguments: Str, input: [u8]) -> List<Text> {
 
 test "a specimen goes up to the oven's maximum" with scenarios {
   stdout = """
-    Steps are 5 to 40 °C, up to 90 °C. Susceptibility may rise by 12.5%.
+    Steps are 5 to 40 °C, up to 90 °C. Susceptibility may rise by at most 12.5%.
     Type each reading as x y z susceptibility, or type done to finish.
     Measure at room temperature, 25 °C.
     25 °C: remaining 1.0000, susceptibility 0.00012

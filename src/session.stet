@@ -11,7 +11,7 @@ pub fn Session.new(lab: Lab) -> Session { Session { lab } }
 
 pub fn Session.opening(self) -> Text {
   """
-    Steps are {@lab.min_step} to {@lab.max_step} °C, up to {@lab.oven_max} °C. Susceptibility may rise by {allowed_rise(@lab)}.
+    Steps are {@lab.min_step} to {@lab.max_step} °C, up to {@lab.oven_max} °C. Susceptibility may rise by at most {allowed_rise(@lab)}.
     Type each reading as x y z susceptibility, or type done to finish.
     Measure at room temperature, {@lab.room} °C.
     """

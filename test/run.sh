@@ -7,7 +7,7 @@ set -eu
 # The example in README.md.
 printf '6 0 8 100\n5.9 0 7.9 101\n5.3 0 7.1 104\n5 0 6.6 131\n' | "$PROGRAM" > out
 diff - out <<'END'
-Steps are 10 to 50 °C, up to 700 °C. Susceptibility may rise by 20%.
+Steps are 10 to 50 °C, up to 700 °C. Susceptibility may rise by at most 20%.
 Type each reading as x y z susceptibility, or type done to finish.
 Measure at room temperature, 20 °C.
 20 °C: remaining 1.0000, susceptibility 100
