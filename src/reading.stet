@@ -18,6 +18,21 @@ pub fn Typo.message(self) -> Text {
 // Reads "x y z susceptibility". A comma doesn't separate numbers, since a decimal comma would then
 // turn two of them into four.
 pub fn Reading.parse(line: Str) -> Reading {
+  spec typed = line.words().list()
+  claim succeeds
+    == (typed.size == 4
+      and typed[0].to_float() is not none
+      and typed[1].to_float() is not none
+      and typed[2].to_float() is not none
+      and Susceptibility.parse(typed[3]) succeeds)
+
+  claim if succeeds {
+    identical(typed[0].to_float(), some(result.magnetization.x))
+      and identical(typed[1].to_float(), some(result.magnetization.y))
+      and identical(typed[2].to_float(), some(result.magnetization.z))
+      and result.susceptibility == Susceptibility.parse(typed[3])
+  }
+
   words = line.words().list()
   [x, y, z, last] = words else fail Typo.wrong_count(words.size)
   magnetization = Magnetization { x: component(:x, x), y: component(:y, y), z: component(:z, z) }

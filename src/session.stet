@@ -1,13 +1,29 @@
 // The conversation about one specimen. It takes typed lines and returns the text to print.
 import ./lab { Celsius, Lab }
 import ./reading { Reading }
-import ./specimen { Specimen, Step }
+import ./specimen { Specimen, Step, is_allowed, is_usable, shows_alteration }
 
 pub type Session { lab: Lab, specimen: Specimen? = none, is_done: Bool = false }
+  claim if @specimen is some(specimen) { specimen.lab == @lab }
 
 pub data Refused { reason: Text }
 
-pub fn Session.new(lab: Lab) -> Session { Session { lab } }
+spec fn Session.steps(self) -> [Step] {
+  if @specimen is some(specimen) { specimen.steps } else { [] }
+}
+
+spec fn says_done(line: Str) -> Bool { line.trim().equals_no_case_ascii("done") }
+
+spec fn Session.accepts(self, line: Str) -> Bool {
+  @awaited() is not none
+    and (says_done(line) or (Reading.parse(line) returns reading and is_usable(@steps(), reading)))
+}
+
+pub fn Session.new(lab: Lab) -> Session {
+  claim result.lab == lab and result.steps().size == 0 and result.awaited() == lab.room
+
+  Session { lab }
+}
 
 pub fn Session.opening(self) -> Text {
   """
@@ -19,6 +35,18 @@ pub fn Session.opening(self) -> Text {
 
 // Returns the temperature whose reading comes next, or none if the session is over.
 pub fn Session.awaited(self) -> Celsius? {
+  spec steps = @steps()
+  claim if steps.size == 0 and not @is_done { result == @lab.room }
+  claim if steps.size > 0 and result is some(next) {
+    is_allowed(@lab, steps[steps.size - 1].temperature, next)
+  }
+
+  // Only the technician, alteration or the oven's maximum ends a session, and each always does.
+  claim (result is none)
+    == (@is_done
+      or shows_alteration(@lab, steps, steps.size - 1)
+      or (steps.size > 0 and steps[steps.size - 1].temperature + @lab.min_step > @lab.oven_max))
+
   if @is_done { return none }
   specimen = @specimen else return @lab.room
   if specimen.advice is :heat_to(next) { next } else { none }
@@ -28,6 +56,23 @@ pub fn Session.awaited(self) -> Celsius? {
 pub fn Session.answer(edit self, line: Str) -> Text fails Refused {
   claim if fails { identical(self, old self) }
   claim if (old self).awaited() is none { fails }
+
+  // Every valid line is accepted, and no other.
+  claim succeeds == (old self).accepts(line)
+  claim @lab == old @lab
+
+  // "done" ends the session, and no other line counts as the technician's word.
+  claim if succeeds { @is_done == says_done(line) }
+  claim if says_done(line) { identical(@steps(), (old self).steps()) }
+
+  // A reading is added as it was typed, at the awaited temperature, and the reply reports on it.
+  claim if succeeds and not says_done(line) {
+    @specimen is some(specimen)
+      and identical(specimen.steps, (old self).steps() + [specimen.latest()])
+      and identical(specimen.latest().reading, Reading.parse(line))
+      and (old self).awaited() == specimen.latest().temperature
+      and result == report(specimen)
+  }
 
   if @awaited() is none { fail Refused { reason: "the session is over" } }
   if line.trim().equals_no_case_ascii("done") {
@@ -41,6 +86,8 @@ pub fn Session.answer(edit self, line: Str) -> Text fails Refused {
 
 // Returns why `answer` would refuse this line, or none if it wouldn't.
 pub fn Session.objection(self, line: Str) -> Text? {
+  claim (result is none) == @accepts(line)
+
   var trial = copy self
   _ = trial.answer(line) catch refused { return refused.reason }
   none

@@ -69,3 +69,13 @@ test "a specimen that the technician has finished gets no further proposal" {
   _ = session.answer("done")
   expect session.answer("1 0 0 1") fails Refused { .. }
 }
+
+test "a rock of any strength is accepted, and gets the same replies" {
+  unit = each("e-300", "e-20", "e-11", "e-6", "", "e9", "e300")
+  var session = Session(Lab {})
+  expect session.objection("6{unit} 0 8{unit} 100") is none
+  expect session.answer("6{unit} 0 8{unit} 100")
+    == "20 °C: remaining 1.0000, susceptibility 100\nHeat to 70 °C, cool, and measure."
+  expect session.answer("5.4{unit} 0 7.2{unit} 100")
+    == "70 °C: remaining 0.9000, susceptibility 100\nHeat to 95 °C, cool, and measure."
+}

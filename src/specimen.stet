@@ -21,6 +21,8 @@ pub type Specimen {
   pub readonly steps: List<Step>,
   pub readonly advice: Advice,
 } where steps.size > 0
+  claim @steps[0].temperature == @lab.room
+
   // Every proposal is a step that the lab allows, and so was every heating so far.
   claim if @advice is :heat_to(next) { is_allowed(@lab, @steps[@steps.size - 1].temperature, next) }
   claim every at in 1..@steps.size {
@@ -43,11 +45,11 @@ pub type Specimen {
     )
   }
 
-spec fn is_allowed(lab: Lab, last: Int, next: Int) -> Bool {
+pub spec fn is_allowed(lab: Lab, last: Int, next: Int) -> Bool {
   last < next <= lab.oven_max and lab.min_step <= next - last <= lab.max_step
 }
 
-spec fn shows_alteration(lab: Lab, steps: [Step], at: Int) -> Bool {
+pub spec fn shows_alteration(lab: Lab, steps: [Step], at: Int) -> Bool {
   if not 0 < at < steps.size { return false }
   room = steps[0].reading.susceptibility
   previous = steps[at - 1].reading.susceptibility
@@ -55,8 +57,26 @@ spec fn shows_alteration(lab: Lab, steps: [Step], at: Int) -> Bool {
   rose_beyond(room, now, lab.max_rise, room) or rose_beyond(previous, now, lab.max_rise, room)
 }
 
+// A reading can follow these steps if there's a remaining fraction to report for it.
+pub spec fn is_usable(steps: [Step], reading: Reading) -> Bool {
+  first = if steps.size == 0 { reading } else { steps[0].reading }
+  fraction = reading.magnetization.length() / first.magnetization.length()
+  (steps.size > 0 or first.magnetization.length() != 0.0) and fraction.is_finite()
+}
+
+// No rock is turned away for being weak or strong, in any unit that a lab uses. Weak ones read
+// about 1e-11 A·m².
+pub proof fn any_real_rock_is_usable(first: Step, later: [Step], reading: Reading) {
+  require 1e-25 <= first.reading.magnetization.length() <= 1e25
+  require 0.0 <= reading.magnetization.length() <= 1e25
+
+  claim is_usable([], first.reading)
+  claim is_usable([first] + later, reading)
+}
+
 // Starts from the room-temperature reading. No rate is known yet, so it proposes the largest step.
 pub fn Specimen.new(lab: Lab, reading: Reading) -> Specimen {
+  claim succeeds == is_usable([], reading)
   claim if succeeds { result.lab == lab and result.steps.size == 1 }
   claim if succeeds { result.first().temperature == lab.room }
   claim if succeeds { identical(result.first().reading, reading) }
