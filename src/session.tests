@@ -79,3 +79,23 @@ test "a rock of any strength is accepted, and gets the same replies" {
   expect session.answer("5.4{unit} 0 7.2{unit} 100")
     == "70 °C: remaining 0.9000, susceptibility 100\nHeat to 95 °C, cool, and measure."
 }
+
+test "the opening and the reason for a stop both give the lab's own limit" {
+  (limit, percent) = each(
+    (0, "0%"),
+    (1, "0.0001%"),
+    (50_000, "5%"),
+    (100_000, "10%"),
+    (123_456, "12.3456%"),
+    (1_000_000, "100%"),
+  )
+
+  var session = Session(Lab { max_rise: Fraction.units(limit) })
+  expect session.opening().contains("may rise by at most {percent}.")
+  _ = session.answer("1 0 0 1000000")
+  _ = session.answer("1 0 0 999990")
+  expect session.answer("1 0 0 {999_991 + limit}").lines()[2..] == [
+    "Susceptibility rose from 999990 at 70 °C to {999_991 + limit} at 120 °C.",
+    "That rise is more than {percent} of the room-temperature value, 1000000.",
+  ]
+}

@@ -33,6 +33,18 @@ pub type Specimen {
   claim (@advice is :altered(_)) == shows_alteration(@lab, @steps, @steps.size - 1)
   claim every at in 0..@steps.size - 1 { not shows_alteration(@lab, @steps, at) }
 
+  // The step that a stop names is the first or the previous one, and the rise from it is too far.
+  claim if @advice is :altered(since) {
+    @steps.size > 1
+      and (identical(since, @steps[0]) or identical(since, @steps[@steps.size - 2]))
+      and rose_beyond(
+        since.reading.susceptibility,
+        @steps[@steps.size - 1].reading.susceptibility,
+        @lab.max_rise,
+        @steps[0].reading.susceptibility,
+      )
+  }
+
   // The only other reason to stop is that the oven can't go a step higher.
   claim if @advice is :oven_limit {
     @steps[@steps.size - 1].temperature + @lab.min_step > @lab.oven_max

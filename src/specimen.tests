@@ -53,3 +53,7 @@ test "a fraction that a float can't hold is refused" {
   expect after(["1e-300 0 0 1", "1e300 0 0 1"]) fails Refusal.out_of_scale
   expect after(["1e308 0 0 1", "-1e308 0 0 1"]).advice == :heat_to(80)
 }
+
+test "a rise that's too far from both earlier steps is blamed on the room-temperature one" {
+  expect advice_for([100, each(90, 100, 110), 200]) is :altered(since) and since.temperature == 20
+}
