@@ -9,9 +9,57 @@ const target_change = 0.05
 pub fn step_after(lab: Lab, last_step: Degrees, change: F64) -> Degrees {
   claim lab.min_step <= result <= lab.max_step
 
-  // With no change at all this is infinite, which gives the largest step.
+  // A flat stretch gets the lab's largest step, and a steep one its smallest.
+  claim if change == 0.0 { result == lab.max_step }
+  spec in_range = is_in_proved_range(lab, last_step, change)
+  spec aim = 0.05 * F64(last_step)
+  claim if in_range and change * F64(lab.max_step) <= aim { result == lab.max_step }
+  claim if in_range and change * F64(lab.min_step) >= aim { result == lab.min_step }
+
+  // In between, it's the whole number of degrees that comes nearest to a change of 5%.
+  claim if in_range and result < lab.max_step { change * (F64(result) + 0.500001) >= aim }
+  claim if in_range and result > lab.min_step { change * (F64(result) - 0.500001) <= aim }
+
+  // This also keeps a change of zero out of the division.
+  if change * F64(lab.max_step) <= target_change * F64(last_step) { return lab.max_step }
   ideal = target_change * F64(last_step) / change
   ideal.round().to_int_clamped(lab.min_step, lab.max_step)
+}
+
+// A proof about rounding needs a range for each number. These are far beyond any oven or rock.
+spec fn is_in_proved_range(lab: Lab, last_step: Int, change: F64) -> Bool {
+  lab.max_step <= 10_000 and last_step <= 10_000 and 0.0 <= change <= 1e30
+}
+
+pub proof fn a_faster_fall_never_gets_a_larger_step(
+  lab: Lab,
+  last_step: Degrees,
+  slow: F64,
+  fast: F64,
+) {
+  require is_in_proved_range(lab, last_step, slow), is_in_proved_range(lab, last_step, fast)
+  require slow <= fast
+
+  claim step_after(lab, last_step, fast) <= step_after(lab, last_step, slow)
+
+  if slow >= 1e-30 {
+    aim = target_change * F64(last_step)
+    division_reverses_order(aim, slow, fast)
+    rounding_keeps_order(lab, aim / fast, aim / slow)
+  }
+}
+
+proof fn division_reverses_order(dividend: F64, low: F64, high: F64) {
+  require 0.01 <= dividend <= 1e20, 1e-30 <= low <= high <= 1e30
+
+  claim dividend / high <= dividend / low
+}
+
+proof fn rounding_keeps_order(lab: Lab, low: F64, high: F64) {
+  require lab.max_step <= 10_000, 0.0 <= low <= high <= 1e50
+
+  claim low.round().to_int_clamped(lab.min_step, lab.max_step)
+    <= high.round().to_int_clamped(lab.min_step, lab.max_step)
 }
 
 // Returns the temperature one step up, cut short at the oven's maximum. Returns none if not even

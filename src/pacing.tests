@@ -3,6 +3,14 @@ test "a flat stretch gets the largest step, and a steep one the smallest" {
   expect step_after(Lab {}, 50, each(0.25, 2.0, F64.infinity())) == 10
 }
 
+test "the lab's own limits set the range of steps" {
+  wide = Lab { min_step: 2, max_step: 100 }
+  expect step_after(wide, 100, each(0.0, 1e-300, 0.01, 0.05)) == 100
+  expect step_after(wide, 100, 0.0625) == 80
+  expect step_after(wide, 100, 1.0) == 5
+  expect step_after(wide, 100, each(2.5, 1e300)) == 2
+}
+
 test "in between, the step goes by the change per degree" {
   expect step_after(Lab {}, 50, 0.1) == 25
   expect step_after(Lab {}, 10, 0.02) == 25

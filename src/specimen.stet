@@ -29,6 +29,11 @@ pub type Specimen {
     is_allowed(@lab, @steps[at - 1].temperature, @steps[at].temperature)
   }
 
+  // The step is the one that the pacing chose, unless the oven's maximum cuts it short.
+  claim if @advice is :heat_to(next) {
+    next == min(@steps[@steps.size - 1].temperature + paced_step(@lab, @steps), @lab.oven_max)
+  }
+
   // It's called altered exactly when the latest step shows that, and no step follows such a one.
   claim (@advice is :altered(_)) == shows_alteration(@lab, @steps, @steps.size - 1)
   claim every at in 0..@steps.size - 1 { not shows_alteration(@lab, @steps, at) }
@@ -59,6 +64,17 @@ pub type Specimen {
 
 pub spec fn is_allowed(lab: Lab, last: Int, next: Int) -> Bool {
   last < next <= lab.oven_max and lab.min_step <= next - last <= lab.max_step
+}
+
+// The pacing goes by the last heating's degrees, and by how far it moved the magnetization.
+spec fn paced_step(lab: Lab, steps: [Step]) -> Int {
+  if steps.size < 2 { return lab.max_step }
+  previous = steps[steps.size - 2]
+  latest = steps[steps.size - 1]
+  degrees = latest.temperature - previous.temperature
+  if degrees < 1 { return lab.max_step }  // No specimen has such steps.
+  moved = previous.reading.magnetization - latest.reading.magnetization
+  pacing.step_after(lab, degrees, moved.length() / steps[0].reading.magnetization.length())
 }
 
 pub spec fn shows_alteration(lab: Lab, steps: [Step], at: Int) -> Bool {

@@ -17,6 +17,17 @@ test "steps shrink while the magnetization falls, and grow when it levels off" {
   expect specimen.advice == :heat_to(230)
 }
 
+test "a magnetization that holds gets the largest step, in any lab" (lab: Lab, x: i16, y: i16) {
+  line = "{x} {y} 1 100"
+  var specimen = after([line], lab)
+  for _ in 0..3 {
+    :heat_to(next) = specimen.advice else return
+    last = specimen.latest().temperature
+    expect next - last == min(lab.max_step, lab.oven_max - last)
+    specimen.record(Reading.parse(line))
+  }
+}
+
 test "a magnetization that swings round gets a small step, though its length holds" {
   specimen = after(["3 4 0 1", "0 4 3 1"])
   expect specimen.latest().remaining == 1.0
