@@ -1,6 +1,7 @@
 // These tests run the real main on a simulated machine.
 import extra/tui
 import server/scenarios { CommandResult, HostProcess, becomes_true, run_command, start_command }
+import ./model { Line, Measured, Settings }
 
 fn with_tool(scene: fn()) { scenarios.run(main, autostart: false, scene) }
 
@@ -92,6 +93,95 @@ test "a refused line is asked for again" with scenarios {
       "Heat to 80 °C, cool, and measure.",
       "Finished by the technician.",
     ]
+  })
+}
+
+type Span = Int where 0 <= it <= 200
+type Millionths = Int where 0 <= it <= 1_000_000
+type Millions = Int where -3 <= it <= 900
+type Exponent = Int where -300 <= it <= 300
+type Shift = Int where -12 <= it <= 12
+
+data DrawnLab { room: Span, least: Span, spread: Span, headroom: Span, millionths: Millionths }
+data Heating { movement: Movement, trend: Trend, follows_typo: Bool }
+type Movement = holds | drifts(Shift, Shift, Shift) | collapses
+type Trend = steady | dips(u16) | rises_by_the_limit
+type Ending = end_of_input | done | rises_too_far
+
+fn settings_of(drawn: DrawnLab) -> Settings {
+  min_step = drawn.least + 1
+  Settings {
+    room: drawn.room,
+    oven_max: drawn.room + min_step + 13 * drawn.headroom,
+    min_step,
+    max_step: min_step + drawn.spread,
+    millionths: drawn.millionths,
+  }
+}
+
+// The components stay odd and from -89 to 99, and the first squared length has no square factor.
+// That makes each ratio of lengths 0, 1 or irrational, so no rounding is a tie, and the model's
+// answer is the only right one.
+fn lines_of(millionths: Int, millions: Int, heatings: [Heating], ending: Ending) -> List<Line> {
+  first = Measured { x: 99, y: 97, z: 95, susceptibility: millions * 1_000_000 }
+  allowed = millions.abs() * millionths
+  var lines: List<Line> = [:measured(first)], last = first
+  for heating in heatings {
+    (x, y, z) = match heating.movement {
+      :holds => (last.x, last.y, last.z)
+      :drifts(a, b, c) => (shifted(last.x, a), shifted(last.y, b), shifted(last.z, c))
+      :collapses => (1, -1, 1)
+    }
+
+    susceptibility = match heating.trend {
+      :steady => last.susceptibility
+      :dips(amount) => last.susceptibility - amount
+      :rises_by_the_limit => min(first.susceptibility, last.susceptibility) + allowed
+    }
+
+    last = Measured { x, y, z, susceptibility }
+    if heating.follows_typo { lines.push(:three_numbers) }
+    lines.push(:measured(last))
+  }
+
+  // A good reading follows the end, and has to be ignored.
+  too_far = min(first.susceptibility, last.susceptibility) + allowed + 1
+  match ending {
+    :end_of_input => lines
+    :done => lines + [:done, :measured(first)]
+    :rises_too_far =>
+      lines + [:measured(Measured { ..last, susceptibility: too_far }), :measured(first)]
+  }
+}
+
+fn shifted(component: Int, shift: Shift) -> Int { (component + 2 * shift).clamp(-89, 99) }
+
+fn typed(line: Line, exponent: Int) -> Text {
+  match line {
+    :measured(m) => "{m.x}e{exponent} {m.y}e{exponent} {m.z}e{exponent} {m.susceptibility}\n"
+    :three_numbers => "1 2 3\n"
+    :done => "done\n"
+  }
+}
+
+fn options(settings: Settings) -> Text {
+  "--room {settings.room} --oven-max {settings.oven_max} --min-step {settings.min_step} "
+    + "--max-step {settings.max_step} --max-rise {settings.millionths}e-6"
+}
+
+test "all that's printed agrees with a plain advisor, for any settings and in any unit" (
+  drawn: DrawnLab,
+  millions: Millions,
+  exponent: Exponent,
+  heatings: List<Heating>,
+  ending: Ending,
+) with scenarios {
+  settings = settings_of(drawn)
+  lines = lines_of(settings.millionths, millions, heatings, ending)
+  input = lines.map(line => typed(line, exponent)).join("")
+  stdout = model.transcript(settings, lines).join("\n") + "\n"
+  with_tool(() => {
+    expect run_command(options(settings), input) == CommandResult { stdout }
   })
 }
 

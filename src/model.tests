@@ -1,0 +1,92 @@
+// A plain advisor, written from SPEC.md and NOTES.md in whole numbers. It shares no code with the
+// program, so that a slip there isn't made here too.
+
+pub data Settings { room: Int, oven_max: Int, min_step: Int, max_step: Int, millionths: Int }
+pub data Measured { x: Int, y: Int, z: Int, susceptibility: Int }
+pub type Line = measured(Measured) | three_numbers | done
+
+data Row { temperature: Int, measured: Measured }
+
+fn square(n: Int) -> Int { n * n }
+fn squared_length(m: Measured) -> Int { square(m.x) + square(m.y) + square(m.z) }
+
+fn percent(settings: Settings) -> Text {
+  var decimals = (settings.millionths % 10_000).zero_pad(4)
+  while decimals.ends_with("0") { _ = decimals.pop() }
+  point = if decimals.is_empty() { "" } else { "." }
+  "{settings.millionths / 10_000}{point}{decimals}%"
+}
+
+// Lengthens the step for as long as half a degree more would move the magnetization by at most 5%.
+fn step(settings: Settings, rows: [Row]) -> Int {
+  [.., previous, latest] = rows else return settings.max_step
+  (a, b) = (previous.measured, latest.measured)
+  moved = square(a.x - b.x) + square(a.y - b.y) + square(a.z - b.z)
+  allowed = square(latest.temperature - previous.temperature) * squared_length(rows[0].measured)
+  var degrees = settings.min_step
+  while degrees < settings.max_step and square(10 * (2 * degrees + 1)) * moved <= allowed {
+    degrees += 1
+  }
+
+  degrees
+}
+
+// Returns the row that the latest one's susceptibility has risen too far from.
+fn risen_from(settings: Settings, rows: [Row]) -> Row? {
+  [.., previous, latest] = rows else return none
+  allowed = settings.millionths * rows[0].measured.susceptibility.abs()
+  for earlier in [rows[0], previous] {
+    rise = latest.measured.susceptibility - earlier.measured.susceptibility
+    if rise * 1_000_000 > allowed { return earlier }
+  }
+
+  none
+}
+
+// Returns each line that the console should print.
+pub fn transcript(settings: Settings, lines: [Line]) -> List<Text> {
+  var printed: List<Text> = [
+    "Steps are {settings.min_step} to {settings.max_step} °C, up to {settings.oven_max} °C. "
+      + "Susceptibility may rise by at most {percent(settings)}.",
+    "Type each reading as x y z susceptibility, or type done to finish.",
+    "Measure at room temperature, {settings.room} °C.",
+  ]
+
+  var rows = List<Row>(), temperature = settings.room
+  for line in lines {
+    measured = match line {
+      :measured(values) => values
+      :done => break
+      :three_numbers => {
+        printed.push("Not accepted: expected 4 numbers with spaces between them, but found 3.")
+        printed.push("Type the reading for {temperature} °C again.")
+        continue
+      }
+    }
+
+    rows.push(Row { temperature, measured })
+    (first, now) = (rows[0].measured, measured.susceptibility)
+    remaining = (F64(squared_length(measured)) / F64(squared_length(first))).sqrt()
+    printed.push("{temperature} °C: remaining {remaining.to_fixed(4)}, susceptibility {now}")
+
+    if risen_from(settings, rows) is some(earlier) {
+      return printed + [
+        "STOP: new magnetic minerals are forming. Don't heat this specimen again.",
+        "Susceptibility rose from {earlier.measured.susceptibility} at {earlier.temperature} °C "
+          + "to {now} at {temperature} °C.",
+        "That rise is more than {percent(settings)} of the room-temperature value, "
+          + "{first.susceptibility}.",
+      ]
+    }
+
+    if temperature + settings.min_step > settings.oven_max {
+      return printed
+        + ["Finished: another step would pass the oven's maximum of {settings.oven_max} °C."]
+    }
+
+    temperature = min(temperature + step(settings, rows), settings.oven_max)
+    printed.push("Heat to {temperature} °C, cool, and measure.")
+  }
+
+  printed + ["Finished by the technician."]
+}
