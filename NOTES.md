@@ -29,7 +29,9 @@
 - A step that would pass the oven's maximum is cut short to reach it. If less than the smallest step
   is left, the specimen is finished, even a few degrees below the maximum.
 - The first heating is the largest step, since no rate is known yet.
-- The first magnetization can't be zero. A remaining fraction may be above 1, and is reported so.
+- The first magnetization can't be zero, or shorter than about 2.2e-308, where a float starts to lose
+  digits. A reading whose length or remaining fraction is too large for a float is refused too.
+- A remaining fraction may be above 1, and is reported so.
 - After a refused line, the next line is taken for the same temperature, from a pipe or a file too.
   A blank line is refused, and so are commas, which could be decimal points.
 - An accepted reading can't be taken back, since that could restart a stopped specimen.

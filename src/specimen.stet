@@ -11,6 +11,7 @@ pub type Advice = heat_to(Celsius) | altered(since: Step) | oven_limit
 
 pub table Refusal | message: Str {
   unmagnetized    | "the first magnetization can't be zero, since the others are divided by it"
+  too_faint       | "that magnetization is too small to work with"
   out_of_scale    | "that magnetization is too large to work with"
   stopped         | "the specimen has been stopped"
 }
@@ -89,7 +90,7 @@ pub spec fn shows_alteration(lab: Lab, steps: [Step], at: Int) -> Bool {
 pub spec fn is_usable(steps: [Step], reading: Reading) -> Bool {
   first = if steps.size == 0 { reading } else { steps[0].reading }
   fraction = reading.magnetization.length() / first.magnetization.length()
-  (steps.size > 0 or first.magnetization.length() != 0.0) and fraction.is_finite()
+  (steps.size > 0 or first.magnetization.length() >= F64.smallest_normal()) and fraction.is_finite()
 }
 
 // No rock is turned away for being weak or strong, in any unit that a lab uses. Weak ones read
@@ -110,6 +111,9 @@ pub fn Specimen.new(lab: Lab, reading: Reading) -> Specimen {
   claim if succeeds { identical(result.first().reading, reading) }
 
   if reading.magnetization.length() == 0.0 { fail Refusal.unmagnetized }
+
+  // A smaller float has too few digits to divide by.
+  if reading.magnetization.length() < F64.smallest_normal() { fail Refusal.too_faint }
   first = measure(lab.room, reading, reading)
   Specimen { lab, steps: [first], advice: advise_heating(lab, lab.room, lab.max_step) }
 }

@@ -59,6 +59,13 @@ test "only the first magnetization can't be zero" {
   expect after(["1 0 0 1", "0 0 0 1"]).latest().remaining == 0.0
 }
 
+// These lengths would round to the same float, so 1.0000 would be reported in place of 0.7071.
+test "a first magnetization that's too small for a float's full precision is refused" {
+  expect after(["5e-324 5e-324 0 1", "5e-324 0 0 1"]) fails Refusal.too_faint
+  expect after(["2e-308 0 0 1"]) fails Refusal.too_faint
+  expect after(["2e-308 2e-308 0 1", "2e-308 0 0 1"]).latest().remaining.to_fixed(4) == "0.7071"
+}
+
 test "a fraction that a float can't hold is refused" {
   expect after(["1.5e308 1.5e308 0 1"]) fails Refusal.out_of_scale
   expect after(["1e-300 0 0 1", "1e300 0 0 1"]) fails Refusal.out_of_scale
