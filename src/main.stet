@@ -1,4 +1,6 @@
 // The console of the next heating step advisor.
+must only panic explicitly
+
 import cli
 import io
 import ./keyboard { Keyboard }

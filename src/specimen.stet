@@ -157,6 +157,8 @@ fn measure(temperature: Celsius, reading: Reading, first: Reading) -> Step {
 }
 
 fn advise(lab: Lab, first: Step, previous: Step, latest: Step) -> Advice {
+  proved require previous.temperature < latest.temperature
+
   if has_altered(lab, first, first, latest) { return :altered(first) }
   if has_altered(lab, first, previous, latest) { return :altered(previous) }
 

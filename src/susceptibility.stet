@@ -34,7 +34,8 @@ pub fn Susceptibility.parse(text: Str) -> Susceptibility {
   if zeros < 0 { fail Unreadable.too_precise }
   if digits.size + zeros > max_digits { fail Unreadable.too_large }
 
-  size = i128.parse(digits + "0".repeat(zeros)) catch _ { panic("30 digits fit in an i128") }
+  number = i128.parse(digits + "0".repeat(zeros)) catch _ { panic("30 digits fit in an i128") }
+  size = Units.of(number) else panic("30 digits fit in Units")
   Susceptibility { units: if written.is_negative { -size } else { size } }
 }
 

@@ -16,6 +16,32 @@ test "a susceptibility reads back as it's printed" (value: Susceptibility) {
   expect Susceptibility.parse("{value}") == value
 }
 
+type Power = Int where -24 <= it <= 14
+
+test "a number is read exactly, or refused for its size, wherever its point is" (
+  mantissa: i32,
+  power: Power,
+) {
+  text = each("{mantissa}e{power}", "{mantissa}.000E{power}", "{mantissa}00e{power - 2}")
+  var units = i128(mantissa), is_exact = true
+  for _ in -18..power {
+    if units.abs() < 1_000_000_000_000_000_000_000_000_000_000 { units *= 10 }
+  }
+
+  for _ in power..-18 {
+    if units % 10 != 0 { is_exact = false }
+    units /= 10
+  }
+
+  if not is_exact {
+    expect Susceptibility.parse(text) fails :too_precise
+  } else if units.abs() >= 1_000_000_000_000_000_000_000_000_000_000 {
+    expect Susceptibility.parse(text) fails :too_large
+  } else {
+    expect Susceptibility.parse(text).units == units
+  }
+}
+
 fn rises_too_far(room: Str, later: Str, limit: Fraction) -> Bool {
   first = Susceptibility.parse(room)
   Susceptibility.parse(later).is_too_far_above(first, limit, first)
