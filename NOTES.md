@@ -25,7 +25,8 @@
 
 ## Other rules
 - Susceptibilities are compared exactly, and a rise of exactly the limit is allowed. One with more
-  than 12 digits before the point or 18 after it is refused, and never rounded.
+  than 12 digits before the point or 18 after it is refused, and never rounded. So is a
+  `--max-rise` with more than 6 decimal places.
 - A step that would pass the oven's maximum is cut short to reach it. If less than the smallest step
   is left, the specimen is finished, even a few degrees below the maximum.
 - The first heating is the largest step, since no rate is known yet.
@@ -34,5 +35,6 @@
 - A remaining fraction may be above 1, and is reported so.
 - After a refused line, the next line is taken for the same temperature, from a pipe or a file too.
   A blank line is refused, and so are commas, which could be decimal points.
+- At a terminal, several readings in one paste count as one line, which is refused.
 - An accepted reading can't be taken back, since that could restart a stopped specimen.
 - The history of typed readings lasts for one session, and nothing is saved.

@@ -20,6 +20,8 @@ test "settings that can't work are refused" with scenarios {
     expect_bad_option("--oven-max 29", "there's no room for a step")
     expect_bad_option("--max-rise 20", "has to be a fraction from 0 to 1")
     expect_bad_option("--max-rise -0.1", "has to be a fraction from 0 to 1")
+    expect_bad_option("--max-rise 1.000001", "has to be a fraction from 0 to 1")
+    expect_bad_option("--max-rise 0.1234567", "at most 6 decimal places")
   })
 }
 
@@ -220,6 +222,28 @@ test "Ctrl-C drops the line, and Ctrl-D finishes" with scenarios {
     app = start_command("", has_terminal: true)
     press(app, "", ">")
     press(app, "0 0 0 1\r", "the first magnetization can't be zero")
+    press(app, "{control_c}1 0 0 7\r", "20 °C: remaining 1.0000, susceptibility 7")
+    press(app, control_d, "Finished by the technician.")
+    expect app.wait_for_exit(1s) == 0
+  })
+}
+
+test "readings that are typed ahead are each taken once, and none after a stop" with scenarios {
+  with_tool(() => {
+    app = start_command("", has_terminal: true)
+    press(app, "", ">")
+    press(app, "1 0 0 100\r1 0 0 101\r1 0 0 150\r1 0 0 100\r", "to 150 at 120 °C")
+    expect app.wait_for_exit(1s) == 0
+    expect screen(app).contains("70 °C: remaining 1.0000, susceptibility 101")
+    expect screen(app).count("remaining") == 3 and screen(app).count("Heat to") == 2
+  })
+}
+
+test "several readings in one paste are refused, and none is taken" with scenarios {
+  with_tool(() => {
+    app = start_command("", has_terminal: true)
+    press(app, "", ">")
+    press(app, "\u{1b}[200~1 0 0 100\r1 0 0 150\u{1b}[201~\r", "but found 8")
     press(app, "{control_c}1 0 0 7\r", "20 °C: remaining 1.0000, susceptibility 7")
     press(app, control_d, "Finished by the technician.")
     expect app.wait_for_exit(1s) == 0
