@@ -43,18 +43,42 @@ options and readings always give the same proposals, so to resume a specimen, en
 again. The exit code is 0 however the specimen ends, and 2 for a bad option or unreadable input.
 
 ## What's proved
-For any settings and any readings:
+For any settings and any typed lines:
 - Each proposed temperature is above the last and no more than the oven's maximum, by a whole number
   of degrees between the smallest and largest step.
 - A specimen is stopped as altered exactly when its susceptibility has risen by more than the limit,
-  from the room-temperature reading or from the previous one. The advisor stops it otherwise only
-  when the smallest step would pass the oven's maximum.
-- A stopped specimen takes no more readings and gets no further proposal.
-- Each step's remaining fraction is its length over the first one's, in floating point. Working out
-  a length is only tested.
-- A refused line changes nothing.
+  from the room-temperature reading or from the previous one. The earlier step that the stop names
+  is one of those two, and the rise from it is more than the limit.
+- The advisor stops it otherwise only when the smallest step would pass the oven's maximum.
+- A stopped specimen takes no more readings and gets no further proposal, and nor does one that the
+  technician has finished.
+- Each step's remaining fraction is its length over the first one's, in floating point.
+- Until the session ends, a line is accepted exactly when it's `done`, or four readable numbers
+  whose remaining fraction a float can give. That covers every first length from 1e-25 to 1e25, and
+  every later one from 0 to 1e25. The check that the line editor asks gives the same answer.
+- An accepted reading is recorded as it was read, at the temperature that was asked for. A refused
+  line changes nothing.
+- The first heating is the largest step, and so is one that follows a measured change of zero. Only
+  the oven's maximum cuts a step short.
+- The program's own arithmetic and indexes can't crash it.
+
+With a `--max-step` of up to 10,000, and a change of up to 1e30 times the first length:
+- Each later step is the allowed one that comes nearest to a change of 5%, at the last step's rate.
+  So a flat stretch gets the lab's largest step, and a steep one its smallest.
+- A faster change never gets a larger step.
+
+The proofs start from the numbers that were read and the lengths worked out from them, and stop at
+the decision. They don't cover the text that's printed about it, or a crash inside a library.
 
 ## What's only tested
-Reading the typed numbers, the printed text, the line editor, and that a faster fall never gets a
-larger step. Generated sessions check the temperatures, stops and fractions as they're printed. The
-options' ranges are checked when the program starts.
+- Working out a length, and the difference of two magnetizations.
+- Reading a susceptibility's digits, and so which ones count as readable.
+- The printed text, including the reason for a stop, and the loop that reads lines and prints replies.
+  Generated sessions compare the whole output with a plain advisor's (src/model.tests), under
+  generated options and in units from 1e-300 to 1e300.
+- Reading the options, and the line editor with its history.
+- Step sizes beyond the ranges above.
+
+## What's checked at run time
+The options' ranges are checked when the program starts. Reading a susceptibility checks that its
+digits, of which there are at most 30, fit the number that holds them, and would panic if they didn't.

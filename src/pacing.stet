@@ -42,6 +42,7 @@ pub proof fn a_faster_fall_never_gets_a_larger_step(
 
   claim step_after(lab, last_step, fast) <= step_after(lab, last_step, slow)
 
+  // Any slower change is a flat stretch, which gets the largest step.
   if slow >= 1e-30 {
     aim = target_change * F64(last_step)
     division_reverses_order(aim, slow, fast)
