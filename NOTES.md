@@ -22,6 +22,8 @@
    of the first.
 6. A line that the console refuses changes nothing.
 7. Steps are small where the magnetization is falling fast, and larger where it's flat.
+8. Until the session ends, every valid reading is accepted, however weak the rock.
+9. The reason given for a stop is true: it names a rise that happened, and the lab's own limit.
 
 ## Other rules
 - Susceptibilities are compared exactly, and a rise of exactly the limit is allowed. One with more

@@ -54,18 +54,18 @@ For any settings and any typed lines:
   technician has finished.
 - Each step's remaining fraction is its length over the first one's, in floating point.
 - Until the session ends, a line is accepted exactly when it's `done`, or four readable numbers
-  whose remaining fraction a float can give. That covers every first length from 1e-25 to 1e25, and
-  every later one from 0 to 1e25. The check that the line editor asks gives the same answer.
+  within a float's limits (NOTES.md). Any first length from 1e-25 to 1e25 is within them, and after
+  that any length up to 1e25. The check that the line editor calls gives the same answer.
 - An accepted reading is recorded as it was read, at the temperature that was asked for. A refused
   line changes nothing.
 - The first heating is the largest step, and so is one that follows a measured change of zero. Only
   the oven's maximum cuts a step short.
-- The program's own arithmetic and indexes can't crash it.
+- The program's own arithmetic and indexes can't crash it, apart from the run-time check below.
 
 With a `--max-step` of up to 10,000, and a change of up to 1e30 times the first length:
-- Each later step is the allowed one that comes nearest to a change of 5%, at the last step's rate.
-  So a flat stretch gets the lab's largest step, and a steep one its smallest.
-- A faster change never gets a larger step.
+- Each later step is the allowed one that comes nearest to a change of 5% at the last step's rate, to
+  within rounding. So a flat stretch gets the lab's largest step, and a steep one its smallest.
+- Over the same number of degrees, a larger change never gets a larger step.
 
 The proofs start from the numbers that were read and the lengths worked out from them, and stop at
 the decision. They don't cover the text that's printed about it, or a crash inside a library.
