@@ -267,3 +267,14 @@ test "piped readings are used even when there's a terminal" with scenarios {
     expect screen(app).contains("Heat to 70 °C")
   })
 }
+
+// Without the editor, the terminal drops the line itself, and sends a signal.
+test "Ctrl-C doesn't end the session at a dumb terminal" with scenarios {
+  with_tool(() => {
+    app = start_command("TERM=dumb", has_terminal: true)
+    press(app, "1 0 0 100\r", "Heat to 70 °C")
+    app.signal(:int)
+    expect app.wait_for_exit(10s) is none
+    press(app, "1 0 0 101\r", "70 °C: remaining 1.0000, susceptibility 101")
+  })
+}
