@@ -1,0 +1,95 @@
+#!/usr/bin/env python3
+# Runs the built program, $PROGRAM, at a real pseudo-terminal, since a simulated one doesn't turn
+# Ctrl-C into a signal. However the program is started, a session that's peppered with Ctrl-C has
+# to give the same replies as one without.
+import os
+import pty
+import select
+import signal
+import subprocess
+import sys
+import termios
+import time
+
+READINGS = ["6 0 8 100", "5.9 0 7.9 101", "5.3 0 7.1 104", "5 0 6.6 131"]
+PATIENCE = 20  # seconds
+
+# Each way to start it has a TERM, and what follows the command. Without the editor, the terminal
+# sends its signal to tee as well, which needs -i to survive it.
+STARTS = [
+    ("xterm", ""),
+    ("xterm", "2> errors"),
+    ("xterm", "| tee log"),
+    ("xterm", "2>&1 | tee log"),
+    ("dumb", ""),
+    ("dumb", "| tee -i log"),
+    ("dumb", "2>&1 | tee -i log"),
+]
+
+
+class Terminal:
+    def __init__(self, term, command):
+        self.shown = b""
+        self.has_editor = term != "dumb"
+        self.pid, self.fd = pty.fork()
+        if self.pid == 0:
+            signal.signal(signal.SIGINT, signal.SIG_DFL)
+            os.execvpe("sh", ["sh", "-c", f"trap : INT; {command}"], {**os.environ, "TERM": term})
+
+    def wait_until(self, is_met):
+        deadline = time.monotonic() + PATIENCE
+        while not is_met() and time.monotonic() < deadline:
+            if select.select([self.fd], [], [], 0.01)[0]:
+                self.shown += os.read(self.fd, 65536)  # This fails once the program has ended.
+        return is_met()
+
+    def expect(self, text, count=1):
+        assert self.wait_until(lambda: self.shown.count(text.encode()) >= count), f"no {text!r}"
+
+    def editor_is_open(self):
+        return self.shown.rfind(b"\x1b[?2004h") > self.shown.rfind(b"\x1b[?2004l") and not (
+            termios.tcgetattr(self.fd)[3] & termios.ICANON
+        )
+
+    def type(self, keys):
+        if self.has_editor:
+            self.wait_until(self.editor_is_open)
+        os.write(self.fd, keys.encode())
+
+    def drop(self, line):
+        dropped = self.shown.count(b"^C")
+        self.type(line + "\x03")
+        self.expect("^C", dropped + 1)
+
+    def close(self):
+        os.close(self.fd)  # The hangup ends anything that's left.
+        os.waitpid(self.pid, 0)
+
+
+def replies(readings):
+    typed = "".join(reading + "\n" for reading in readings).encode()
+    printed = subprocess.run([os.environ["PROGRAM"]], input=typed, stdout=subprocess.PIPE).stdout
+    return [line for line in printed.decode().splitlines() if line != "Finished by the technician."]
+
+
+def play(terminal):
+    for count in range(len(READINGS) + 1):
+        for line in replies(READINGS[:count]):
+            terminal.expect(line)
+        if count < len(READINGS):
+            for unwanted in ["", "5", "1 1 1 999"]:
+                terminal.drop(unwanted)
+            terminal.type(READINGS[count] + "\r")
+
+
+failures = 0
+for term, redirection in STARTS:
+    terminal = Terminal(term, f'"$PROGRAM" {redirection}')
+    try:
+        play(terminal)
+    except (AssertionError, OSError) as problem:
+        print(f"TERM={term} advisor {redirection}: the session was lost: {problem}")
+        failures += 1
+    terminal.close()
+
+sys.exit(1 if failures else 0)
