@@ -38,5 +38,7 @@
 - After a refused line, the next line is taken for the same temperature, from a pipe or a file too.
   A blank line is refused, and so are commas, which could be decimal points.
 - At a terminal, several readings in one paste count as one line, which is refused.
+- With `TERM=dumb` there's no editor or history, and Ctrl-C drops the line but also ends a `tee` that
+  lacks `-i`. If the readings come from a pipe or a file, Ctrl-C ends the program.
 - An accepted reading can't be taken back, since that could restart a stopped specimen.
 - The history of typed readings lasts for one session, and nothing is saved.

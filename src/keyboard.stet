@@ -1,6 +1,7 @@
 // Reads the technician's lines, with a line editor if there's a terminal.
 import io
 import screen_io
+import sockets
 import terminal
 import extra/prompt
 import extra/term_ui { Validation }
@@ -10,6 +11,12 @@ pub type Keyboard { editor: prompt.Input, plain: io.Reader }
 
 pub fn Keyboard.new() -> Keyboard {
   Keyboard { editor: prompt.Input("> ", []), plain: io.stdin() }
+}
+
+// Runs `work` so that Ctrl-C at a terminal can't end it, since a session holds hours of work.
+// Outside the editor that key is a signal, and the terminal drops the line by itself.
+pub fn surviving_control_c<E>(work: fn() fails E) {
+  if Terminal.is_terminal(:input) { sockets.ignore_signals([:int], work) } else { work() }
 }
 
 // Returns the next line, or none at the end of the input. The editor doesn't submit a line while
@@ -24,14 +31,17 @@ fn Keyboard.read_plain(edit self) -> Text? { @plain.read_line()?.utf8_lossy() }
 
 fn Keyboard.read_edited(edit self, objection: fn(Str) -> Text?) -> Text? {
   loop {
-    typed = terminal.prompt(screen => with screen_io.ScreenIo = screen {
-      @editor.read(validate: (before, after) => validation(objection(before + after)))
+    // The editor runs even if all output is piped, or Ctrl-C would end the program that reads it.
+    typed = terminal.take_over_output(() => {
+      terminal.prompt(screen => with screen_io.ScreenIo = screen {
+        @editor.read(validate: (before, after) => validation(objection(before + after)))
+      })
     })
 
     match typed {
       :text(line) => return line
       :eof => return none
-      :interrupted => {}  // Ctrl-C only drops the line, since a session holds hours of work.
+      :interrupted => {}  // Ctrl-C only drops the line.
     }
   }
 }

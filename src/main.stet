@@ -3,7 +3,7 @@ must only panic explicitly
 
 import cli
 import io
-import ./keyboard { Keyboard }
+import ./keyboard { Keyboard, surviving_control_c }
 import ./lab { Lab }
 import ./session { Session }
 
@@ -22,7 +22,7 @@ fn converse(lab: Lab) {
 
 fn main() -> u8 {
   lab = cli.read<Lab>("advisor") catch e { return cli.report(e) }
-  converse(lab) catch e { return io.report(2, "advisor: {e}") }
+  surviving_control_c(() => converse(lab)) catch e { return io.report(2, "advisor: {e}") }
 
   0
 }

@@ -278,3 +278,13 @@ test "Ctrl-C doesn't end the session at a dumb terminal" with scenarios {
     press(app, "1 0 0 101\r", "70 °C: remaining 1.0000, susceptibility 101")
   })
 }
+
+test "Ctrl-C still ends a run whose readings come from a pipe" with scenarios {
+  with_tool(() => {
+    app = start_command("")
+    app.type_text("1 0 0 100\n")
+    expect becomes_true(1s, () => app.stdout().contains("Heat to 70 °C"))
+    app.signal(:int)
+    expect app.wait_for_exit(1s) == 130
+  })
+}
