@@ -288,3 +288,33 @@ test "Ctrl-C still ends a run whose readings come from a pipe" with scenarios {
     expect app.wait_for_exit(1s) == 130
   })
 }
+
+// The editor asks for pastes to be marked for just as long as it has the terminal in raw mode.
+fn editor_is_open(app: HostProcess) -> Bool {
+  app.terminal_output().split_text("\u{1b}[?2004").last()?.starts_with("h") else false
+}
+
+// Plays `tee`, which takes a moment to copy new output to the terminal. In raw mode a line that it
+// copies wouldn't start at the left margin. Returns how much has been copied.
+fn copy_to_terminal(app: HostProcess, copied: Int) -> Int {
+  for _ in 0..1000 {
+    if app.stdout().size > copied { break }
+    scenarios.wait(1ms)
+  }
+
+  expect app.stdout().size > copied
+  scenarios.wait(20ms)
+  expect not editor_is_open(app)
+  app.stdout().size
+}
+
+test "a proposal that goes through tee reaches the screen before the editor opens" with scenarios {
+  with_tool(() => {
+    app = start_command("", has_piped_output: true, has_terminal: true)
+    expect becomes_true(1s, () => editor_is_open(app))
+    opening = app.stdout().size
+    app.type_text("1 0 0 100\r")
+    _ = copy_to_terminal(app, opening)
+    expect app.stdout().ends_with("Heat to 70 °C, cool, and measure.\n")
+  })
+}
