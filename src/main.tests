@@ -318,3 +318,31 @@ test "a proposal that goes through tee reaches the screen before the editor open
     expect app.stdout().ends_with("Heat to 70 °C, cool, and measure.\n")
   })
 }
+
+type Entry = reading(Shift, u8) | dropped | mended(Shift, u8)
+type Entries = List<Entry> where it.size <= 6
+
+test "through tee, all output is shown between prompts, and the log is a piped run's" (
+  entries: Entries,
+) with scenarios {
+  with_tool(() => {
+    app = start_command("--max-rise 1", has_piped_output: true, has_terminal: true)
+    var copied = copy_to_terminal(app, 0), accepted = ""
+    for entry in [Entry.reading(9, 255)] + entries {
+      expect becomes_true(1s, () => editor_is_open(app))
+      (keys, line) = match entry {
+        :reading(x, value) => ("{x} 0 5 {value}\r", "{x} 0 5 {value}\n")
+        :mended(x, value) => ("{x} 0 5\r {value}\r", "{x} 0 5 {value}\n")
+        :dropped => ("1 2{control_c}", "")
+      }
+
+      app.type_text(keys)
+      accepted.add(line)
+      if not line.is_empty() { copied = copy_to_terminal(app, copied) }
+    }
+
+    app.type_text(control_d)
+    expect app.wait_for_exit(1s) == 0
+    expect app.stdout() == run_command("--max-rise 1", accepted).stdout
+  })
+}
