@@ -2,6 +2,7 @@
 import io
 import screen_io
 import sockets
+import tasks
 import terminal
 import extra/prompt
 import extra/term_ui { Validation }
@@ -30,6 +31,9 @@ pub fn Keyboard.read_line(edit self, objection: fn(Str) -> Text?) -> Text? {
 fn Keyboard.read_plain(edit self) -> Text? { @plain.read_line()?.utf8_lossy() }
 
 fn Keyboard.read_edited(edit self, objection: fn(Str) -> Text?) -> Text? {
+  // A program such as tee may be copying the last reply to the screen, and the editor's raw mode
+  // would garble it. There's no way to ask when that's done.
+  if not Terminal.is_terminal(:output) { _ = tasks.sleep(50ms) }
   loop {
     // The editor runs even if all output is piped, or Ctrl-C would end the program that reads it.
     typed = terminal.take_over_output(() => {
