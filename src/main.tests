@@ -200,6 +200,7 @@ fn press(app: HostProcess, keys: Str, expected: Str) {
 }
 
 const up = "\u{1b}[A"
+const left = "\u{1b}[D"
 const backspace = "\u{7f}"
 const control_c = "\u{3}"
 const control_d = "\u{4}"
@@ -214,6 +215,16 @@ test "at a terminal, a bad line stays to be mended, and an earlier one can be re
     press(app, "{up}{backspace}5\r", "70 °C: remaining 1.0000, susceptibility 105")
     press(app, "{up}{up}0\r", "rose from 100 at 20 °C to 1000 at 120 °C")
     expect app.wait_for_exit(1s) == 0
+  })
+}
+
+test "a line is checked whole, wherever the cursor is" with scenarios {
+  with_tool(() => {
+    app = start_command("", has_terminal: true)
+    press(app, "", ">")
+    press(app, "3 4 0 100{left.repeat(each(0..10))}\r", "remaining 1.0000, susceptibility 100")
+    press(app, "3 4 0 100 7{left}{left}\r", "but found 5")
+    expect not screen(app).contains("Not accepted")
   })
 }
 
