@@ -1,9 +1,19 @@
 # Notes
 
 ## Open questions
+- **Should a refused line end a run that reads from a file?** It doesn't: the next line is taken for
+  the same temperature, which is right if that line is the correction. If it isn't, every later
+  reading gets the wrong temperature, and the exit code is still 0. After `6 0 8 100`,
+  `5.9 0 7,9 150` and `5.3 0 7.1 104`, the jump to 150 is missed, and 92 °C is proposed for a
+  specimen that has been to 120 °C. The alternative is to stop at that line with exit code 2.
+- **Should a susceptibility with more than 18 decimal places be accepted?** It's refused, so that
+  nothing is rounded. No meter reads so finely, but a spreadsheet writes values such as
+  `1.23456789012345E-07`. The alternative is to round them to 18 places.
 - **What is a rise in susceptibility measured from?** SPEC.md speaks both of a jump after a heating
   and of the room-temperature value. A rise from either one, the room-temperature reading or the
-  reading just before, stops the specimen. So a slow creep stops it, and so does a jump after a dip.
+  reading just before, stops the specimen. So a slow creep above the first reading stops it, and so
+  does a jump after a dip. A creep after a dip doesn't: at a limit of 20%, 100, 60, 79, 98 and 117 go
+  on, though that's a rise of 57. The alternative is to measure from the lowest reading so far.
 - **What is the fraction of, when the room-temperature susceptibility isn't positive?** A
   diamagnetic rock's is negative, so the fraction is taken of its size, without the sign. If it's
   exactly zero, any rise stops the specimen.
@@ -11,6 +21,11 @@
   guesses at common practice.
 - **Should a specimen stop when almost no magnetization remains?** SPEC.md doesn't say so, and it
   doesn't. The technician ends it.
+- **Should the technician be able to take back a mistyped reading?** Today 1000 typed for 100 stops
+  the specimen, and the only cure is to start again and enter every reading. The alternative is to
+  ask for confirmation before accepting a reading that would stop it.
+- **Should the last steps be planned to land on the oven's maximum?** They aren't, so with
+  `--oven-max 75` the specimen finishes at 70 °C, though 65 and then 75 would be allowed.
 
 ## Rules that must always hold
 1. Each proposed temperature is above the last one, and no more than the oven's maximum.
@@ -36,8 +51,10 @@
   digits. A reading whose length or remaining fraction is too large for a float is refused too.
 - A remaining fraction may be above 1, and is reported so.
 - After a refused line, the next line is taken for the same temperature, from a pipe or a file too.
-  A blank line is refused, and so are commas, which could be decimal points.
-- At a terminal, several readings in one paste count as one line, which is refused.
+  A blank line is refused, and so are commas, which could be decimal points. A last line with no
+  line break counts, so a file that's cut off inside its last number is read as it stands.
+- At a terminal, several readings in one paste count as one line, which is refused. A pasted tab
+  separates numbers, but the Tab key types nothing.
 - With `TERM=dumb` there's no editor or history, and Ctrl-C drops the line but also ends a `tee` that
   lacks `-i`. If the readings come from a pipe or a file, Ctrl-C ends the program.
 - An accepted reading can't be taken back, since that could restart a stopped specimen.

@@ -38,9 +38,12 @@ Each step aims to change the magnetization by 5% of its first length, going by t
 The change is the vector difference, so a swing in direction shortens the step too.
 
 At a terminal, a bad line stays in place to be mended, Up recalls earlier readings, Ctrl-C drops the
-line and Ctrl-D finishes. Readings can also come from a pipe or a file, one to a line. The same
-options and readings always give the same proposals, so to resume a specimen, enter its readings
-again. The exit code is 0 however the specimen ends, and 2 for a bad option or unreadable input.
+line, and Ctrl-D on an empty line finishes. `tmp/main | tee log` keeps a copy of the replies.
+
+Readings can also come from a pipe or a file, one to a line. Look for "Not accepted" in the replies,
+since the line after a refused one is taken for the same temperature. The same options and readings
+always give the same proposals, so to resume a specimen, enter its readings again. The exit code is
+0 however the specimen ends, and 2 for a bad option or unreadable input.
 
 ## What's proved
 For any settings and any typed lines:
@@ -62,7 +65,8 @@ For any settings and any typed lines:
   the oven's maximum cuts a step short.
 - The program's own arithmetic and indexes can't crash it, apart from the run-time check below.
 
-With a `--max-step` of up to 10,000, and a change of up to 1e30 times the first length:
+With a `--max-step` of up to 10,000, and a measured change of up to 1e30 times the first length (a
+difference above 1.8e308 overflows a float, and gets the smallest step):
 - Each later step is the allowed one that comes nearest to a change of 5% at the last step's rate, to
   within rounding. So a flat stretch gets the lab's largest step, and a steep one its smallest.
 - Over the same number of degrees, a larger change never gets a larger step.
@@ -76,7 +80,8 @@ the decision. They don't cover the text that's printed about it, or a crash insi
 - The printed text, including the reason for a stop, and the loop that reads lines and prints replies.
   Generated sessions compare the whole output with a plain advisor's (src/model.tests), under
   generated options and in units from 1e-300 to 1e300.
-- Reading the options, and the line editor with its history.
+- Reading the options, and the line editor with its history. test/terminal.py tries Ctrl-C at a real
+  pseudo-terminal, and needs Python 3.
 - Step sizes beyond the ranges above.
 
 ## What's checked at run time
