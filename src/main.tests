@@ -98,6 +98,65 @@ test "a refused line is asked for again" with scenarios {
   })
 }
 
+// Expects a piped run to end with this complaint. Returns the lines after the three opening ones.
+fn replies_before(complaint: Str, input: [u8]) -> List<Text> {
+  outcome = run_command("", input)
+  expect outcome.exit_code == 2 and outcome.stderr == "advisor: {complaint}\n"
+  outcome.stdout.lines()[3..].map(line => copy line)
+}
+
+test "a typo in a file ends the run, so no later reading gets its temperature" with scenarios {
+  with_tool(() => {
+    expect replies_before(
+      "line 2: z has to be a number, such as -1.5 or 2.4e-6.",
+      "6 0 8 100\n5.9 0 7,9 150\n5.3 0 7.1 104\n",
+    ) == ["20 °C: remaining 1.0000, susceptibility 100", "Heat to 70 °C, cool, and measure."]
+  })
+}
+
+test "a file's blank lines are skipped, but counted" with scenarios {
+  start = "\n6 0 8 100\n   \n5.9 0 7.9 101\n"
+  accepted: List<Text> = [
+    "20 °C: remaining 1.0000, susceptibility 100",
+    "Heat to 70 °C, cool, and measure.",
+    "70 °C: remaining 0.9860, susceptibility 101",
+    "Heat to 120 °C, cool, and measure.",
+  ]
+
+  with_tool(() => {
+    expect replies_before(
+      "line 5: expected 4 numbers with spaces between them, but found 3.",
+      start + "5.3 0 7.1\n",
+    ) == accepted
+
+    expect replies("", start + "\n") == accepted + ["Finished by the technician."]
+  })
+}
+
+test "a file whose first reading is refused gets only the opening" with scenarios {
+  with_tool(() => {
+    expect replies_before(
+      "line 1: the first magnetization can't be zero, since the others are divided by it.",
+      "0 0 0 100\n6 0 8 100\n",
+    ).is_empty()
+  })
+}
+
+test "a typo at a dumb terminal can be typed again, though the output is piped" with scenarios {
+  with_tool(() => {
+    app = start_command("TERM=dumb", has_piped_output: true, has_terminal: true)
+    app.type_text("6 0 8 100\r5.9 0 7,9 101\r5.9 0 7.9 101\rdone\r")
+    expect app.wait_for_exit(1s) == 0
+    expect app.stdout().lines()[5..] == [
+      "Not accepted: z has to be a number, such as -1.5 or 2.4e-6.",
+      "Type the reading for 70 °C again.",
+      "70 °C: remaining 0.9860, susceptibility 101",
+      "Heat to 120 °C, cool, and measure.",
+      "Finished by the technician.",
+    ]
+  })
+}
+
 type Span = Int where 0 <= it <= 200
 type Millionths = Int where 0 <= it <= 1_000_000
 type Millions = Int where -3 <= it <= 900
