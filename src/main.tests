@@ -1,7 +1,7 @@
 // These tests run the real main on a simulated machine.
 import extra/tui
 import server/scenarios { CommandResult, HostProcess, becomes_true, run_command, start_command }
-import ./model { Line, Measured, Settings }
+import ./model { Blank, Line, Measured, Settings, Slip, Source }
 
 fn with_tool(scene: fn()) { scenarios.run(main, autostart: false, scene) }
 
@@ -164,7 +164,8 @@ type Exponent = Int where -300 <= it <= 300
 type Shift = Int where -12 <= it <= 12
 
 data DrawnLab { room: Span, least: Span, spread: Span, headroom: Span, millionths: Millionths }
-data Heating { movement: Movement, trend: Trend, follows_typo: Bool }
+data Heating { movement: Movement, trend: Trend, follows: Stray? }
+type Stray = slip(Slip) | blank(Blank)
 type Movement = holds | drifts(Shift, Shift, Shift) | collapses
 type Trend = steady | dips(u16) | rises_by_the_limit
 type Ending = end_of_input | done | rises_too_far
@@ -201,17 +202,27 @@ fn lines_of(millionths: Int, millions: Int, heatings: [Heating], ending: Ending)
     }
 
     last = Measured { x, y, z, susceptibility }
-    if heating.follows_typo { lines.push(:three_numbers) }
+    if heating.follows is some(stray) and stray is not :slip(:too_faint | :zero) {
+      lines.push(line_of(stray))
+    }
+
     lines.push(:measured(last))
   }
 
-  // A good reading follows the end, and has to be ignored.
+  // A good reading and a bad one follow the end, and have to be ignored.
+  ignored: List<Line> = [:measured(first), :slip(:letter)]
   too_far = min(first.susceptibility, last.susceptibility) + allowed + 1
   match ending {
     :end_of_input => lines
-    :done => lines + [:done, :measured(first)]
-    :rises_too_far =>
-      lines + [:measured(Measured { ..last, susceptibility: too_far }), :measured(first)]
+    :done => lines + [:done] + ignored
+    :rises_too_far => lines + [:measured(Measured { ..last, susceptibility: too_far })] + ignored
+  }
+}
+
+fn line_of(stray: Stray) -> Line {
+  match stray {
+    :slip(slip) => :slip(slip)
+    :blank(blank) => :blank(blank)
   }
 }
 
@@ -220,7 +231,8 @@ fn shifted(component: Int, shift: Shift) -> Int { (component + 2 * shift).clamp(
 fn typed(line: Line, exponent: Int) -> Text {
   match line {
     :measured(m) => "{m.x}e{exponent} {m.y}e{exponent} {m.z}e{exponent} {m.susceptibility}\n"
-    :three_numbers => "1 2 3\n"
+    :slip(slip) => "{slip.typed}\n"
+    :blank(blank) => "{blank.typed}\n"
     :done => "done\n"
   }
 }
@@ -230,19 +242,44 @@ fn options(settings: Settings) -> Text {
     + "--max-step {settings.max_step} --max-rise {settings.millionths}e-6"
 }
 
-test "all that's printed agrees with a plain advisor, for any settings and in any unit" (
+fn run_from(source: Source, arguments: Str, input: Str) -> CommandResult {
+  if source == :pipe { return run_command(arguments, input) }
+  app = start_command("TERM=dumb {arguments}", has_piped_output: true, has_terminal: true)
+  app.type_text(input)
+  app.close_input()
+  exit_code = app.wait_for_exit(1s) else panic("it's still running")
+  CommandResult { exit_code, stdout: app.stdout(), stderr: app.stderr() }
+}
+
+fn expect_plain_advice(settings: Settings, exponent: Int, source: Source, lines: [Line]) {
+  plain = model.transcript(settings, source, lines)
+  stdout = plain.printed.join("\n") + "\n"
+  expected = match plain.complaint {
+    some(complaint) => CommandResult { exit_code: 2, stdout, stderr: "{complaint}\n" }
+    none => CommandResult { stdout }
+  }
+
+  input = lines.map(line => typed(line, exponent)).join("")
+  expect run_from(source, options(settings), input) == expected
+}
+
+test "all that's printed agrees with a plain advisor, for any settings, unit and source" (
   drawn: DrawnLab,
   millions: Millions,
   exponent: Exponent,
+  first_stray: Stray?,
   heatings: List<Heating>,
   ending: Ending,
 ) with scenarios {
   settings = settings_of(drawn)
-  lines = lines_of(settings.millionths, millions, heatings, ending)
-  input = lines.map(line => typed(line, exponent)).join("")
-  stdout = model.transcript(settings, lines).join("\n") + "\n"
+  var lines = lines_of(settings.millionths, millions, heatings, ending)
+  if first_stray is some(stray) { lines.insert(0, line_of(stray)) }
   with_tool(() => {
-    expect run_command(options(settings), input) == CommandResult { stdout }
+    expect_plain_advice(settings, exponent, :terminal, lines)
+    expect_plain_advice(settings, exponent, :pipe, lines)
+
+    // A slip cuts a piped run short, so the long ones are those without any.
+    expect_plain_advice(settings, exponent, :pipe, lines.filter(line => line is not :slip(_)))
   })
 }
 

@@ -3,7 +3,30 @@
 
 pub data Settings { room: Int, oven_max: Int, min_step: Int, max_step: Int, millionths: Int }
 pub data Measured { x: Int, y: Int, z: Int, susceptibility: Int }
-pub type Line = measured(Measured) | three_numbers | done
+pub type Line = measured(Measured) | slip(Slip) | blank(Blank) | done
+pub type Source = terminal | pipe
+
+// There's a slip for each reason to refuse a line. The last two are only refused as a first
+// reading.
+pub table Slip  | typed: Str            | reason: Str {
+  three_numbers | "1 2 3"               | "expected 4 numbers with spaces between them, but found 3"
+  comma         | "1 2,5 3 4"           | "y has to be a number, such as -1.5 or 2.4e-6"
+  letter        | "1 2 3 4o"            | "the susceptibility isn't a number"
+  too_precise   | "1 2 3 1e-19"         | "the susceptibility has more than 18 decimal places"
+  too_large     | "1 2 3 1e12"          | "the susceptibility has more than 12 digits before the point"
+  too_strong    | "1.5e308 1.5e308 0 4" | "that magnetization is too large to work with"
+  too_faint     | "1e-310 0 0 4"        | "that magnetization is too small to work with"
+  zero          | "0 0 0 4"             | "the first magnetization can't be zero, since the others are divided by it"
+}
+
+pub table Blank | typed: Str {
+  empty         | ""
+  spaces        | "   "
+  tab           | " \t"
+}
+
+// The lines on standard output, and the one on standard error if the run was cut short.
+pub data Transcript { printed: List<Text>, complaint: Text? = none }
 
 data Row { temperature: Int, measured: Measured }
 
@@ -43,8 +66,8 @@ fn risen_from(settings: Settings, rows: [Row]) -> Row? {
   none
 }
 
-// Returns each line that the console should print.
-pub fn transcript(settings: Settings, lines: [Line]) -> List<Text> {
+// Returns what the console should print.
+pub fn transcript(settings: Settings, source: Source, lines: [Line]) -> Transcript {
   var printed: List<Text> = [
     "Steps are {settings.min_step} to {settings.max_step} °C, up to {settings.oven_max} °C. "
       + "Susceptibility may rise by at most {percent(settings)}.",
@@ -53,15 +76,23 @@ pub fn transcript(settings: Settings, lines: [Line]) -> List<Text> {
   ]
 
   var rows = List<Row>(), temperature = settings.room
-  for line in lines {
-    measured = match line {
-      :measured(values) => values
-      :done => break
-      :three_numbers => {
-        printed.push("Not accepted: expected 4 numbers with spaces between them, but found 3.")
-        printed.push("Type the reading for {temperature} °C again.")
-        continue
+  for index, line in lines {
+    if line is :done { break }
+    if line is :blank(_) and source == :pipe { continue }
+    :measured(measured) = line else {
+      reason = if line is :slip(slip) {
+        slip.reason
+      } else {
+        "expected 4 numbers with spaces between them, but found 0"
       }
+
+      if source == :pipe {
+        return Transcript { printed, complaint: "advisor: line {index + 1}: {reason}." }
+      }
+
+      printed.push("Not accepted: {reason}.")
+      printed.push("Type the reading for {temperature} °C again.")
+      continue
     }
 
     rows.push(Row { temperature, measured })
@@ -70,23 +101,27 @@ pub fn transcript(settings: Settings, lines: [Line]) -> List<Text> {
     printed.push("{temperature} °C: remaining {remaining.to_fixed(4)}, susceptibility {now}")
 
     if risen_from(settings, rows) is some(earlier) {
-      return printed + [
+      printed += [
         "STOP: new magnetic minerals are forming. Don't heat this specimen again.",
         "Susceptibility rose from {earlier.measured.susceptibility} at {earlier.temperature} °C "
           + "to {now} at {temperature} °C.",
         "That rise is more than {percent(settings)} of the room-temperature value, "
           + "{first.susceptibility}.",
       ]
+
+      return Transcript { printed }
     }
 
     if temperature + settings.min_step > settings.oven_max {
-      return printed
-        + ["Finished: another step would pass the oven's maximum of {settings.oven_max} °C."]
+      printed.push(
+        "Finished: another step would pass the oven's maximum of {settings.oven_max} °C."
+      )
+      return Transcript { printed }
     }
 
     temperature = min(temperature + step(settings, rows), settings.oven_max)
     printed.push("Heat to {temperature} °C, cool, and measure.")
   }
 
-  printed + ["Finished by the technician."]
+  Transcript { printed: printed + ["Finished by the technician."] }
 }
