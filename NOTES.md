@@ -1,11 +1,6 @@
 # Notes
 
 ## Open questions
-- **Should a refused line end a run that reads from a file?** It doesn't: the next line is taken for
-  the same temperature, which is right if that line is the correction. If it isn't, every later
-  reading gets the wrong temperature, and the exit code is still 0. After `6 0 8 100`,
-  `5.9 0 7,9 150` and `5.3 0 7.1 104`, the jump to 150 is missed, and 92 °C is proposed for a
-  specimen that has been to 120 °C. The alternative is to stop at that line with exit code 2.
 - **Should a susceptibility with more than 18 decimal places be accepted?** It's refused, so that
   nothing is rounded. No meter reads so finely, but a spreadsheet writes values such as
   `1.23456789012345E-07`. The alternative is to round them to 18 places.
@@ -39,6 +34,8 @@
 7. Steps are small where the magnetization is falling fast, and larger where it's flat.
 8. Until the session ends, every valid reading is accepted, however weak the rock.
 9. The reason given for a stop is true: it names a rise that happened, and the lab's own limit.
+10. From a file or a pipe, no reading is recorded and no temperature is proposed after a refused
+    line.
 
 ## Other rules
 - Susceptibilities are compared exactly, and a rise of exactly the limit is allowed. One with more
@@ -50,9 +47,12 @@
 - The first magnetization can't be zero, or shorter than about 2.2e-308, where a float starts to lose
   digits. A reading whose length or remaining fraction is too large for a float is refused too.
 - A remaining fraction may be above 1, and is reported so.
-- After a refused line, the next line is taken for the same temperature, from a pipe or a file too.
-  A blank line is refused, and so are commas, which could be decimal points. A last line with no
-  line break counts, so a file that's cut off inside its last number is read as it stands.
+- At a terminal, with or without the editor and wherever the output goes, a refused line can be typed
+  again for the same temperature. A blank line is refused there.
+- In a file or a pipe, a line is blank if it has only white space, including Unicode's and zero-width
+  spaces. Lines after `done`, a stop or the oven's maximum are ignored, even bad ones.
+- Commas are refused, since they could be decimal points. A last line with no line break counts, so a
+  file that's cut off inside its last number is read as it stands.
 - At a terminal, several readings in one paste count as one line, which is refused. A pasted tab
   separates numbers, but the Tab key types nothing.
 - With `TERM=dumb` there's no editor or history, and Ctrl-C drops the line but also ends a `tee` that

@@ -40,10 +40,11 @@ The change is the vector difference, so a swing in direction shortens the step t
 At a terminal, a bad line stays in place to be mended, Up recalls earlier readings, Ctrl-C drops the
 line, and Ctrl-D on an empty line finishes. `tmp/main | tee log` keeps a copy of the replies.
 
-Readings can also come from a pipe or a file, one to a line. Look for "Not accepted" in the replies,
-since the line after a refused one is taken for the same temperature. The same options and readings
-always give the same proposals, so to resume a specimen, enter its readings again. The exit code is
-0 however the specimen ends, and 2 for a bad option or unreadable input.
+Readings can also come from a pipe or a file, one to a line. Blank lines are skipped there, and the
+first refused line ends the run, with `advisor: line N: REASON.` on standard error. Lines count from
+1, blank ones included. The same options and readings always give the same proposals, so to resume a
+specimen, enter its readings again. The exit code is 0 however the specimen ends, and 2 for a bad
+option, unreadable input, or a refused line in a pipe or a file.
 
 ## What's proved
 For any settings and any typed lines:
@@ -61,6 +62,8 @@ For any settings and any typed lines:
   that any length up to 1e25. The check that the line editor calls gives the same answer.
 - An accepted reading is recorded as it was read, at the temperature that was asked for. A refused
   line changes nothing.
+- Once a line from a file or a pipe is refused, no other line is read, no more replies are printed,
+  and the exit code is 2.
 - The first heating is the largest step, and so is one that follows a measured change of zero. Only
   the oven's maximum cuts a step short.
 - The program's own arithmetic and indexes can't crash it, apart from the run-time check below.
@@ -77,9 +80,10 @@ the decision. They don't cover the text that's printed about it, or a crash insi
 ## What's only tested
 - Working out a length, and the difference of two magnetizations.
 - Reading a susceptibility's digits, and so which ones count as readable.
-- The printed text, including the reason for a stop, and the loop that reads lines and prints replies.
-  Generated sessions compare the whole output with a plain advisor's (src/model.tests), under
-  generated options and in units from 1e-300 to 1e300.
+- The printed text, including the reason for a stop, and the rest of the loop that reads lines and
+  prints replies, such as skipping blank lines, numbering them and asking again at a terminal.
+  Generated sessions compare the whole output with a plain advisor's (src/model.tests), from a pipe
+  and at a dumb terminal, under generated options and in units from 1e-300 to 1e300.
 - Reading the options, and the line editor with its history. test/terminal.py tries Ctrl-C at a real
   pseudo-terminal, and needs Python 3.
 - Step sizes beyond the ranges above.

@@ -78,9 +78,23 @@ test "done or the end of the input finishes the session" with scenarios {
   })
 }
 
-test "a refused line is asked for again" with scenarios {
+// Types the input at a terminal that has no editor, with the output piped.
+fn run_typed(arguments: Str, input: [u8]) -> CommandResult {
+  app = start_command("TERM=dumb {arguments}", has_piped_output: true, has_terminal: true)
+  app.type_bytes(input)
+  app.close_input()
+
+  // With its output piped, the console pauses for 50 ms before each line.
+  patience = 1s + 50ms * input.count(byte => byte == '\n')
+  exit_code = app.wait_for_exit(patience) else panic("it's still running")
+  CommandResult { exit_code, stdout: app.stdout(), stderr: app.stderr() }
+}
+
+test "at a terminal, a refused line is asked for again" with scenarios {
   with_tool(() => {
-    expect replies("", concat(["0 0 0 1\n2 0 0 1\n\n1 ", [0xff], " 0 1\n1 0 0 l\n1 0 0 1\n"])) == [
+    outcome = run_typed("", concat(["0 0 0 1\n2 0 0 1\n\n1 ", [0xff], " 0 1\n1 0 0 l\n1 0 0 1\n"]))
+    expect outcome.exit_code == 0 and outcome.stderr == ""
+    expect outcome.stdout.lines()[3..] == [
       "Not accepted: the first magnetization can't be zero, since the others are divided by it.",
       "Type the reading for 20 °C again.",
       "20 °C: remaining 1.0000, susceptibility 1",
@@ -130,6 +144,16 @@ test "a file's blank lines are skipped, but counted" with scenarios {
     ) == accepted
 
     expect replies("", start + "\n") == accepted + ["Finished by the technician."]
+  })
+}
+
+test "any white space makes a blank line, and bytes that aren't text don't" with scenarios {
+  blank = each("\r", "\t", "\u{b}\u{c}", "\u{a0}\u{3000}")
+  with_tool(() => {
+    expect replies_before(
+      "line 2: expected 4 numbers with spaces between them, but found 1.",
+      concat(["{blank}\n", [0xff], "\n6 0 8 100\n"]),
+    ).is_empty()
   })
 }
 
@@ -242,15 +266,6 @@ fn options(settings: Settings) -> Text {
     + "--max-step {settings.max_step} --max-rise {settings.millionths}e-6"
 }
 
-fn run_from(source: Source, arguments: Str, input: Str) -> CommandResult {
-  if source == :pipe { return run_command(arguments, input) }
-  app = start_command("TERM=dumb {arguments}", has_piped_output: true, has_terminal: true)
-  app.type_text(input)
-  app.close_input()
-  exit_code = app.wait_for_exit(1s) else panic("it's still running")
-  CommandResult { exit_code, stdout: app.stdout(), stderr: app.stderr() }
-}
-
 fn expect_plain_advice(settings: Settings, exponent: Int, source: Source, lines: [Line]) {
   plain = model.transcript(settings, source, lines)
   stdout = plain.printed.join("\n") + "\n"
@@ -260,7 +275,10 @@ fn expect_plain_advice(settings: Settings, exponent: Int, source: Source, lines:
   }
 
   input = lines.map(line => typed(line, exponent)).join("")
-  expect run_from(source, options(settings), input) == expected
+  match source {
+    :terminal => expect run_typed(options(settings), input) == expected
+    :pipe => expect run_command(options(settings), input) == expected
+  }
 }
 
 test "all that's printed agrees with a plain advisor, for any settings, unit and source" (

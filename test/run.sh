@@ -22,6 +22,17 @@ Susceptibility rose from 100 at 20 °C to 131 at 145 °C.
 That rise is more than 20% of the room-temperature value, 100.
 END
 
+# A refused line ends the run, and the complaint comes after the earlier replies.
+printf '6 0 8 100\n5.9 0 7,9 150\n5.3 0 7.1 104\n' > readings
+code=0
+"$PROGRAM" < readings > out 2>&1 || code=$?
+test "$code" = 2
+tail -n 2 out > last
+diff - last <<'END'
+Heat to 70 °C, cool, and measure.
+advisor: line 2: z has to be a number, such as -1.5 or 2.4e-6.
+END
+
 # Far more steps than any oven has room for.
 yes '1 2 3 100' | "$PROGRAM" --room 0 --min-step 1 --max-step 1 --oven-max 200000 > out
 test "$(grep -c '^Heat to' out)" = 200000
