@@ -67,6 +67,43 @@ test "a jump stops the specimen, says why, and nothing follows" with scenarios {
   })
 }
 
+// Returns a file of readings that differ only in their susceptibility.
+fn readings_of(susceptibilities: Str) -> Text {
+  susceptibilities.words().map(value => "6 0 8 {value}\n").join("")
+}
+
+// Expects the run to end with a stop for this rise, straight after this proposal's reading.
+fn expect_stop(input: Str, last_proposal: Int, rise: Str) {
+  [.., proposal, _, stop, reason, _] = replies("", input) else panic("there are too few replies")
+  expect proposal == "Heat to {last_proposal} °C, cool, and measure." and stop.starts_with("STOP")
+  expect reason == "Susceptibility rose from {rise}."
+}
+
+test "a rise after a dip stops the specimen, however many steps it takes" with scenarios {
+  with_tool(() => {
+    expect_stop(readings_of("100 60 79 98 117"), 170, "60 at 70 °C to 98 at 170 °C")
+  })
+}
+
+test "a rise of exactly the limit goes on, and a stop names the first of equal lows"
+    with scenarios {
+  with_tool(() => {
+    expect_stop(readings_of("100 60 70 60 80 80.1"), 270, "60 at 70 °C to 80.1 at 270 °C")
+  })
+}
+
+test "the lowest susceptibility goes by its sign" with scenarios {
+  with_tool(() => {
+    expect_stop(readings_of("-10 -14 -12.5 -11.9"), 170, "-14 at 70 °C to -11.9 at 170 °C")
+  })
+}
+
+test "a stop names the lowest reading, and a bad line after it is ignored" with scenarios {
+  with_tool(() => {
+    expect_stop(readings_of("100 95 131") + "rubbish\n", 120, "95 at 70 °C to 131 at 120 °C")
+  })
+}
+
 test "done or the end of the input finishes the session" with scenarios {
   with_tool(() => {
     expect replies("", each("", "done\n1 0 0 1\n")) == ["Finished by the technician."]
