@@ -228,7 +228,7 @@ data DrawnLab { room: Span, least: Span, spread: Span, headroom: Span, millionth
 data Heating { movement: Movement, trend: Trend, follows: Stray? }
 type Stray = slip(Slip) | blank(Blank)
 type Movement = holds | drifts(Shift, Shift, Shift) | collapses
-type Trend = steady | dips(u16) | rises_by_the_limit
+type Trend = steady | dips(u16) | back_to_the_lowest | creeps | rises_by_the_limit
 type Ending = end_of_input | done | rises_too_far
 
 fn settings_of(drawn: DrawnLab) -> Settings {
@@ -248,7 +248,7 @@ fn settings_of(drawn: DrawnLab) -> Settings {
 fn lines_of(millionths: Int, millions: Int, heatings: [Heating], ending: Ending) -> List<Line> {
   first = Measured { x: 99, y: 97, z: 95, susceptibility: millions * 1_000_000 }
   allowed = millions.abs() * millionths
-  var lines: List<Line> = [:measured(first)], last = first
+  var lines: List<Line> = [:measured(first)], last = first, lowest = first.susceptibility
   for heating in heatings {
     (x, y, z) = match heating.movement {
       :holds => (last.x, last.y, last.z)
@@ -259,9 +259,12 @@ fn lines_of(millionths: Int, millions: Int, heatings: [Heating], ending: Ending)
     susceptibility = match heating.trend {
       :steady => last.susceptibility
       :dips(amount) => last.susceptibility - amount
-      :rises_by_the_limit => min(first.susceptibility, last.susceptibility) + allowed
+      :back_to_the_lowest => lowest
+      :creeps => last.susceptibility + allowed * 2 / 5
+      :rises_by_the_limit => lowest + allowed
     }
 
+    lowest = min(lowest, susceptibility)
     last = Measured { x, y, z, susceptibility }
     if heating.follows is some(stray) and stray is not :slip(:too_faint | :zero) {
       lines.push(line_of(stray))
@@ -272,7 +275,7 @@ fn lines_of(millionths: Int, millions: Int, heatings: [Heating], ending: Ending)
 
   // A good reading and a bad one follow the end, and have to be ignored.
   ignored: List<Line> = [:measured(first), :slip(:letter)]
-  too_far = min(first.susceptibility, last.susceptibility) + allowed + 1
+  too_far = lowest + allowed + 1
   match ending {
     :end_of_input => lines
     :done => lines + [:done] + ignored

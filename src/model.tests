@@ -54,16 +54,14 @@ fn step(settings: Settings, rows: [Row]) -> Int {
   degrees
 }
 
-// Returns the row that the latest one's susceptibility has risen too far from.
+// If the latest susceptibility is too far above any earlier one, returns the first of the lowest
+// rows.
 fn risen_from(settings: Settings, rows: [Row]) -> Row? {
-  [.., previous, latest] = rows else return none
-  allowed = settings.millionths * rows[0].measured.susceptibility.abs()
-  for earlier in [rows[0], previous] {
-    rise = latest.measured.susceptibility - earlier.measured.susceptibility
-    if rise * 1_000_000 > allowed { return earlier }
-  }
-
-  none
+  values = rows.map(row => row.measured.susceptibility)
+  now = values[values.size - 1]
+  allowed = settings.millionths * values[0].abs()
+  if not values.any(earlier => (now - earlier) * 1_000_000 > allowed) { return none }
+  rows.first_where(row => values.all(value => row.measured.susceptibility <= value))
 }
 
 // Returns what the console should print.

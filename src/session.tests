@@ -30,7 +30,7 @@ test "what's printed keeps the rules" (
   max_rise = Fraction.units(percent * 10_000)
   var session = Session(Lab { room: 20, oven_max, min_step, max_step, max_rise })
 
-  var temperature = 20, previous = (2, 3, 6, room_value)
+  var temperature = 20, previous = (2, 3, 6, room_value), seen = List<Int>()
   for typed in [Typed.same_again] + lines {
     expect session.awaited() == temperature
     (x, y, z, value) = match typed {
@@ -46,8 +46,7 @@ test "what's printed keeps the rules" (
     expect reply.starts_with("{temperature} °C: ")
     expect word_after(reply, "remaining ") == (plain_length(x, y, z) / 7.0).to_fixed(4)[..]
 
-    rise = value - min(room_value, previous.3)
-    is_altered = rise * 100 > percent * room_value.abs()
+    is_altered = seen.any(earlier => (value - earlier) * 100 > percent * room_value.abs())
     expect reply.contains("STOP") == is_altered
     if is_altered or temperature + min_step > oven_max {
       expect not reply.contains("Heat to") and session.awaited() is none
@@ -60,6 +59,7 @@ test "what's printed keeps the rules" (
     expect min_step <= next - temperature <= max_step
     temperature = next
     previous = (x, y, z, value)
+    seen.push(value)
   }
 }
 

@@ -39,10 +39,9 @@ pub type Specimen {
   claim (@advice is :altered(_)) == shows_alteration(@lab, @steps, @steps.size - 1)
   claim every at in 0..@steps.size - 1 { not shows_alteration(@lab, @steps, at) }
 
-  // The step that a stop names is the first or the previous one, and the rise from it is too far.
+  // The step that a stop names is the lowest, and the rise from it is too far.
   claim if @advice is :altered(since) {
-    @steps.size > 1
-      and (identical(since, @steps[0]) or identical(since, @steps[@steps.size - 2]))
+    (any at in 0..@steps.size - 1 { identical(since, @steps[at]) and is_lowest(@steps, at) })
       and rose_beyond(
         since.reading.susceptibility,
         @steps[@steps.size - 1].reading.susceptibility,
@@ -78,12 +77,22 @@ spec fn paced_step(lab: Lab, steps: [Step]) -> Int {
   pacing.step_after(lab, degrees, moved.length() / steps[0].reading.magnetization.length())
 }
 
+// A step shows alteration if its susceptibility is more than the limit above any earlier one.
 pub spec fn shows_alteration(lab: Lab, steps: [Step], at: Int) -> Bool {
   if not 0 < at < steps.size { return false }
   room = steps[0].reading.susceptibility
-  previous = steps[at - 1].reading.susceptibility
   now = steps[at].reading.susceptibility
-  rose_beyond(room, now, lab.max_rise, room) or rose_beyond(previous, now, lab.max_rise, room)
+  any earlier in 0..at {
+    rose_beyond(steps[earlier].reading.susceptibility, now, lab.max_rise, room)
+  }
+}
+
+// No step has a lower susceptibility than this one, and no earlier step has the same.
+spec fn is_lowest(steps: [Step], at: Int) -> Bool {
+  if not 0 <= at < steps.size { return false }
+  low = steps[at].reading.susceptibility.units
+  (every other in 0..steps.size { low <= steps[other].reading.susceptibility.units })
+    and every earlier in 0..at { low < steps[earlier].reading.susceptibility.units }
 }
 
 // A reading can follow these steps if there's a remaining fraction to report for it.
