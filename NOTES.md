@@ -4,11 +4,6 @@
 - **Should a susceptibility with more than 18 decimal places be accepted?** It's refused, so that
   nothing is rounded. No meter reads so finely, but a spreadsheet writes values such as
   `1.23456789012345E-07`. The alternative is to round them to 18 places.
-- **What is a rise in susceptibility measured from?** SPEC.md speaks both of a jump after a heating
-  and of the room-temperature value. A rise from either one, the room-temperature reading or the
-  reading just before, stops the specimen. So a slow creep above the first reading stops it, and so
-  does a jump after a dip. A creep after a dip doesn't: at a limit of 20%, 100, 60, 79, 98 and 117 go
-  on, though that's a rise of 57. The alternative is to measure from the lowest reading so far.
 - **What is the fraction of, when the room-temperature susceptibility isn't positive?** A
   diamagnetic rock's is negative, so the fraction is taken of its size, without the sign. If it's
   exactly zero, any rise stops the specimen.
@@ -25,8 +20,9 @@
 ## Rules that must always hold
 1. Each proposed temperature is above the last one, and no more than the oven's maximum.
 2. Each step is a whole number of degrees, between the lab's smallest and largest step.
-3. A rise in susceptibility beyond the set fraction of the room-temperature value always stops the
-   specimen.
+3. A specimen is stopped as altered exactly when its susceptibility is more than the limit above any
+   earlier reading, and the stop names the lowest. The limit is the set fraction of the
+   room-temperature value's size.
 4. A stopped specimen gets no further proposal, and no specimen is stopped without a reason.
 5. The remaining fraction at each step is the length of that step's magnetization over the length
    of the first.
@@ -41,6 +37,8 @@
 - Susceptibilities are compared exactly, and a rise of exactly the limit is allowed. One with more
   than 12 digits before the point or 18 after it is refused, and never rounded. So is a
   `--max-rise` with more than 6 decimal places.
+- The lowest susceptibility goes by sign, so -14 is below -10, and it may be the room-temperature one.
+  Of several equal ones, a stop names the earliest.
 - A step that would pass the oven's maximum is cut short to reach it. If less than the smallest step
   is left, the specimen is finished, even a few degrees below the maximum.
 - The first heating is the largest step, since no rate is known yet.

@@ -35,7 +35,8 @@ units as long as they stay the same. Numbers such as `2.4e-6` are fine.
 | `--max-rise` | 0.2 | the allowed rise in susceptibility, as a fraction (0 to 1) of the first |
 
 Each step aims to change the magnetization by 5% of its first length, going by the last step's rate.
-The change is the vector difference, so a swing in direction shortens the step too.
+The change is the vector difference, so a swing in direction shortens the step too. A rise in
+susceptibility counts from the lowest reading so far, however many steps it takes.
 
 At a terminal, a bad line stays in place to be mended, Up recalls earlier readings, Ctrl-C drops the
 line, and Ctrl-D on an empty line finishes. `tmp/main | tee log` keeps a copy of the replies.
@@ -50,9 +51,9 @@ option, unreadable input, or a refused line in a pipe or a file.
 For any settings and any typed lines:
 - Each proposed temperature is above the last and no more than the oven's maximum, by a whole number
   of degrees between the smallest and largest step.
-- A specimen is stopped as altered exactly when its susceptibility has risen by more than the limit,
-  from the room-temperature reading or from the previous one. The earlier step that the stop names
-  is one of those two, and the rise from it is more than the limit.
+- A specimen is stopped as altered exactly when its susceptibility is more than the limit above any
+  earlier reading. The step that the stop names is the one with the lowest susceptibility, or the
+  earliest of several equal ones, and the rise from it is more than the limit.
 - The advisor stops it otherwise only when the smallest step would pass the oven's maximum.
 - A stopped specimen takes no more readings and gets no further proposal, and nor does one that the
   technician has finished.

@@ -21,8 +21,10 @@ pub type Specimen {
   pub readonly lab: Lab,
   pub readonly steps: List<Step>,
   pub readonly advice: Advice,
-} where steps.size > 0
+  lowest: Size,  // the step that a rise counts from, kept so that each reading needs no search
+} where lowest < steps.size
   claim @steps[0].temperature == @lab.room
+  claim is_lowest(@steps, @lowest)
 
   // Every proposal is a step that the lab allows, and so was every heating so far.
   claim if @advice is :heat_to(next) { is_allowed(@lab, @steps[@steps.size - 1].temperature, next) }
@@ -124,7 +126,7 @@ pub fn Specimen.new(lab: Lab, reading: Reading) -> Specimen {
   // A smaller float has too few digits to divide by.
   if reading.magnetization.length() < F64.smallest_normal() { fail Refusal.too_faint }
   first = measure(lab.room, reading, reading)
-  Specimen { lab, steps: [first], advice: advise_heating(lab, lab.room, lab.max_step) }
+  Specimen { lab, steps: [first], advice: advise_heating(lab, lab.room, lab.max_step), lowest: 0 }
 }
 
 pub fn Specimen.first(self) -> Step { @steps[0] }
@@ -155,8 +157,12 @@ pub fn Specimen.record(edit self, reading: Reading) {
 
   :heat_to(temperature) = @advice else fail Refusal.stopped
   step = measure(temperature, reading, @first().reading)
-  @advice = advise(@lab, @first(), @latest(), step)
+  lowest = @steps[@lowest]
+  @advice = advise(@lab, @first(), lowest, @latest(), step)
   @steps.push(step)
+  if reading.susceptibility.units < lowest.reading.susceptibility.units {
+    @lowest = @steps.size - 1
+  }
 }
 
 fn measure(temperature: Celsius, reading: Reading, first: Reading) -> Step {
@@ -165,11 +171,10 @@ fn measure(temperature: Celsius, reading: Reading, first: Reading) -> Step {
   Step { temperature, reading, remaining }
 }
 
-fn advise(lab: Lab, first: Step, previous: Step, latest: Step) -> Advice {
+fn advise(lab: Lab, first: Step, lowest: Step, previous: Step, latest: Step) -> Advice {
   proved require previous.temperature < latest.temperature
 
-  if has_altered(lab, first, first, latest) { return :altered(first) }
-  if has_altered(lab, first, previous, latest) { return :altered(previous) }
+  if has_altered(lab, first, lowest, latest) { return :altered(lowest) }
 
   // This goes by the vectors' difference and not by their lengths, which can hold steady or grow
   // while one of two opposed components is being removed.

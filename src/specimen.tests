@@ -72,6 +72,7 @@ test "a fraction that a float can't hold is refused" {
   expect after(["1e308 0 0 1", "-1e308 0 0 1"]).advice == :heat_to(80)
 }
 
-test "a rise that's too far from both earlier steps is blamed on the room-temperature one" {
-  expect advice_for([100, each(90, 100, 110), 200]) is :altered(since) and since.temperature == 20
+test "a rise that's too far from several earlier steps is blamed on the first of the lowest" {
+  expect advice_for([100, each(100, 110), 200]) is :altered(since) and since.temperature == 20
+  expect advice_for([100, 90, 200]) is :altered(since) and since.temperature == 70
 }
