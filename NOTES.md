@@ -1,21 +1,7 @@
 # Notes
 
 ## Open questions
-- **Should a susceptibility with more than 18 decimal places be accepted?** It's refused, so that
-  nothing is rounded. No meter reads so finely, but a spreadsheet writes values such as
-  `1.23456789012345E-07`. The alternative is to round them to 18 places.
-- **What is the fraction of, when the room-temperature susceptibility isn't positive?** A
-  diamagnetic rock's is negative, so the fraction is taken of its size, without the sign. If it's
-  exactly zero, any rise stops the specimen.
-- **What are the lab's numbers?** SPEC.md gives none, so they're options, and the defaults are
-  guesses at common practice.
-- **Should a specimen stop when almost no magnetization remains?** SPEC.md doesn't say so, and it
-  doesn't. The technician ends it.
-- **Should the technician be able to take back a mistyped reading?** Today 1000 typed for 100 stops
-  the specimen, and the only cure is to start again and enter every reading. The alternative is to
-  ask for confirmation before accepting a reading that would stop it.
-- **Should the last steps be planned to land on the oven's maximum?** They aren't, so with
-  `--oven-max 75` the specimen finishes at 70 °C, though 65 and then 75 would be allowed.
+None.
 
 ## Rules that must always hold
 1. Each proposed temperature is above the last one, and no more than the oven's maximum.
@@ -39,8 +25,12 @@
   `--max-rise` with more than 6 decimal places.
 - The lowest susceptibility goes by sign, so -14 is below -10, and it may be the room-temperature one.
   Of several equal ones, a stop names the earliest.
+- A negative room-temperature susceptibility, such as a diamagnetic rock's, sets the limit by its size.
+  If it's zero, any rise stops the specimen.
+- A nearly demagnetized specimen goes on until the technician ends it.
 - A step that would pass the oven's maximum is cut short to reach it. If less than the smallest step
-  is left, the specimen is finished, even a few degrees below the maximum.
+  is left, the specimen is finished, even a few degrees below the maximum. The last steps aren't
+  planned to land on it.
 - The first heating is the largest step, since no rate is known yet.
 - The first magnetization can't be zero, or shorter than about 2.2e-308, where a float starts to lose
   digits. A reading whose length or remaining fraction is too large for a float is refused too.
