@@ -67,7 +67,7 @@ For any settings and any typed lines:
   and the exit code is 2.
 - The first heating is the largest step, and so is one that follows a measured change of zero. Only
   the oven's maximum cuts a step short.
-- The program's own arithmetic and indexes can't crash it, apart from the run-time check below.
+- The program's own arithmetic and indexes can't crash it, apart from the run-time checks below.
 
 With a `--max-step` of up to 10,000, and a measured change of up to 1e30 times the first length (a
 difference above 1.8e308 overflows a float, and gets the smallest step):
@@ -92,3 +92,4 @@ the decision. They don't cover the text that's printed about it, or a crash insi
 ## What's checked at run time
 The options' ranges are checked when the program starts. Reading a susceptibility checks that its
 digits, of which there are at most 30, fit the number that holds them, and would panic if they didn't.
+So would the count of lines, if it ever reached 2^63.
