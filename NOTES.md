@@ -18,6 +18,11 @@ None.
 9. The reason given for a stop is true: it names a rise that happened, and the lab's own limit.
 10. From a file or a pipe, no reading is recorded and no temperature is proposed after a refused
     line.
+11. With a record, every reading that got a reply is in the record, even if the program is killed.
+12. Pausing and resuming an unedited record never changes a proposal or a stop.
+13. No option or input gets another proposal for a specimen whose record shows it stopped or
+    finished.
+14. A failure leaves the record as it was.
 
 ## Other rules
 - Susceptibilities are compared exactly, and a rise of exactly the limit is allowed. One with more
@@ -45,5 +50,21 @@ None.
   separates numbers, but the Tab key types nothing.
 - With `TERM=dumb` there's no editor or history, and Ctrl-C drops the line but also ends a `tee` that
   lacks `-i`. If the readings come from a pipe or a file, Ctrl-C ends the program.
-- An accepted reading can't be taken back, since that could restart a stopped specimen.
-- The history of typed readings lasts for one session, and nothing is saved.
+- The console can't take an accepted reading back, since that could restart a stopped specimen. Only
+  an edit of the record between runs can.
+- The history of typed readings lasts for one run, and isn't restored from a record.
+- Without `--record`, `pause` is refused like any other word.
+- A record's settings are read as the command line's are, and compared by value, so 0.10 repeats 0.1.
+  They're written in their shortest form.
+- Blank lines may come before the settings, and a file with nothing else counts as empty. A last line
+  with no line break is refused even if it's blank.
+- A record may have CR LF line ends and a byte-order mark, and its `done` may be in any case. Within
+  a line, only ASCII white space separates words, as at the console.
+- A specimen that was finished before its first reading resumes with `Finished by the technician.` in
+  place of "Measure at room temperature".
+- A record has to be writable, even if its specimen is stopped or finished.
+- Options that can't work together create no record. If a new record's settings can't be saved, an
+  empty file may be left, which counts as a missing one.
+- A record that's replaced during a run ends it at the next save, even if the new file is an exact
+  copy. `pause` saves nothing, so it doesn't notice.
+- A run that's killed between a save and its reply leaves that reading in the record.
