@@ -1,7 +1,7 @@
 // The conversation about one specimen. It takes typed lines and returns the text to print.
 import ./lab { Celsius, Lab }
 import ./reading { Reading }
-import ./specimen { Specimen, Step, is_allowed, is_usable, shows_alteration }
+import ./specimen { Refusal, Specimen, Step, is_allowed, is_usable, shows_alteration }
 
 pub type Session { lab: Lab, specimen: Specimen? = none, is_done: Bool = false }
   claim if @specimen is some(specimen) { specimen.lab == @lab }
@@ -17,6 +17,12 @@ spec fn says_done(line: Str) -> Bool { line.trim().equals_no_case_ascii("done") 
 spec fn Session.accepts(self, line: Str) -> Bool {
   @awaited() is not none
     and (says_done(line) or (Reading.parse(line) returns reading and is_usable(@steps(), reading)))
+}
+
+spec fn Session.can_be_at(self, temperature: Int) -> Bool {
+  steps = @steps()
+  if steps.size == 0 { return temperature == @lab.room }
+  is_allowed(@lab, steps[steps.size - 1].temperature, temperature)
 }
 
 pub fn Session.new(lab: Lab) -> Session {
@@ -74,14 +80,38 @@ pub fn Session.answer(edit self, line: Str) -> Text fails Refused {
       and result == report(specimen)
   }
 
-  if @awaited() is none { fail Refused { reason: "the session is over" } }
+  temperature = @awaited() else fail Refused { reason: "the session is over" }
   if line.trim().equals_no_case_ascii("done") {
     @is_done = true
     return "Finished by the technician."
   }
 
+  @add_reading(temperature, line)
+}
+
+// Takes a reading that was made at this temperature, proposed or not, and returns the reply.
+pub fn Session.add_reading(edit self, temperature: Int, line: Str) -> Text fails Refused {
+  claim if fails { identical(self, old self) }
+  claim @lab == old @lab and @is_done == old @is_done
+
+  // It takes what `answer` would, at any temperature that the lab allows.
+  claim succeeds
+    == ((old self).awaited() is not none
+      and (old self).can_be_at(temperature)
+      and Reading.parse(line) returns reading
+      and is_usable((old self).steps(), reading))
+
+  claim if succeeds {
+    @specimen is some(specimen)
+      and identical(specimen.steps, (old self).steps() + [specimen.latest()])
+      and identical(specimen.latest().reading, Reading.parse(line))
+      and specimen.latest().temperature == temperature
+      and result == report(specimen)
+  }
+
+  if @awaited() is none { fail Refused { reason: "the session is over" } }
   reading = Reading.parse(line) catch typo { fail Refused { reason: typo.message() } }
-  @record(reading) catch refusal { fail Refused { reason: refusal.message } }
+  @record(temperature, reading) catch refusal { fail Refused { reason: refusal.message } }
 }
 
 // Returns why `answer` would refuse this line, or none if it wouldn't.
@@ -93,12 +123,13 @@ pub fn Session.objection(self, line: Str) -> Text? {
   none
 }
 
-fn Session.record(edit self, reading: Reading) -> Text {
+fn Session.record(edit self, temperature: Int, reading: Reading) -> Text {
   if edit @specimen is some(specimen) {
-    specimen.record(reading)
+    specimen.record(temperature, reading)
     return report(specimen)
   }
 
+  if temperature != @lab.room { fail Refusal.not_at_room }
   specimen = Specimen(@lab, reading)
   @specimen = specimen
   report(specimen)

@@ -99,3 +99,9 @@ test "the opening and the reason for a stop both give the lab's own limit" {
     "That rise is more than {percent} of the room-temperature value, 1000000.",
   ]
 }
+
+test "the first reading has to be at room temperature" {
+  var session = Session(Lab {})
+  expect session.add_reading(each(19, 21, 70), "1 0 0 1") fails Refused { .. }
+  expect session.add_reading(20, "1 0 0 1").ends_with("Heat to 70 °C, cool, and measure.")
+}

@@ -14,6 +14,8 @@ pub table Refusal | message: Str {
   too_faint       | "that magnetization is too small to work with"
   out_of_scale    | "that magnetization is too large to work with"
   stopped         | "the specimen has been stopped"
+  not_at_room     | "the first temperature has to be the room's"
+  bad_step        | "that temperature isn't a step that the lab allows after the one before"
 }
 
 // The first step is the one at room temperature.
@@ -132,30 +134,30 @@ pub fn Specimen.new(lab: Lab, reading: Reading) -> Specimen {
 pub fn Specimen.first(self) -> Step { @steps[0] }
 pub fn Specimen.latest(self) -> Step { @steps[@steps.size - 1] }
 
-// Takes the reading that was made after heating to the proposed temperature.
-pub fn Specimen.record(edit self, reading: Reading) {
+// Takes the reading that was made after heating to this temperature, proposed or not.
+pub fn Specimen.record(edit self, temperature: Int, reading: Reading) {
   // A stopped specimen stays stopped, and a refusal changes nothing.
   claim if old @advice is not :heat_to(_) { fails }
   claim if fails { identical(self, old self) }
 
-  // Any other reading is taken, if a float can hold its remaining fraction.
+  // Any other reading is taken, if the lab allows its step and a float can hold its remaining
+  // fraction.
   claim if old @advice is :heat_to(_) {
     succeeds
-      == reading.magnetization.fraction_of((old self).first().reading.magnetization).is_finite()
+      == (is_allowed(old @lab, (old self).latest().temperature, temperature)
+        and reading.magnetization.fraction_of((old self).first().reading.magnetization).is_finite())
   }
 
-  // The reading is added as it was given, at the temperature that was proposed.
+  // The reading is added as it was given, at its temperature.
   claim if succeeds {
     @lab == old @lab and identical(@steps, old @steps + [@latest()])
   }
 
-  claim if succeeds {
-    old @advice is :heat_to(proposed) and @latest().temperature == proposed
-  }
-
+  claim if succeeds { @latest().temperature == temperature }
   claim if succeeds { identical(@latest().reading, reading) }
 
-  :heat_to(temperature) = @advice else fail Refusal.stopped
+  if @advice is not :heat_to(_) { fail Refusal.stopped }
+  if not can_follow(@lab, @latest().temperature, temperature) { fail Refusal.bad_step }
   step = measure(temperature, reading, @first().reading)
   lowest = @steps[@lowest]
   @advice = advise(@lab, @first(), lowest, @latest(), step)
@@ -163,6 +165,10 @@ pub fn Specimen.record(edit self, reading: Reading) {
   if reading.susceptibility.units < lowest.reading.susceptibility.units {
     @lowest = @steps.size - 1
   }
+}
+
+fn can_follow(lab: Lab, last: Celsius, next: Int) -> Bool {
+  last < next <= lab.oven_max and lab.min_step <= next - last <= lab.max_step
 }
 
 fn measure(temperature: Celsius, reading: Reading, first: Reading) -> Step {

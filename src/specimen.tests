@@ -1,7 +1,12 @@
 // Returns the specimen after these readings, of which the first is at room temperature.
 fn after(lines: [Str], lab: Lab = Lab {}) -> Specimen {
   var specimen = Specimen(lab, Reading.parse(lines[0]))
-  for line in lines[1..] { specimen.record(Reading.parse(line)) }
+  for line in lines[1..] {
+    last = specimen.latest().temperature
+    temperature = if specimen.advice is :heat_to(next) { next } else { last + lab.min_step }
+    specimen.record(temperature, Reading.parse(line))
+  }
+
   specimen
 }
 
@@ -24,7 +29,7 @@ test "a magnetization that holds gets the largest step, in any lab" (lab: Lab, x
     :heat_to(next) = specimen.advice else return
     last = specimen.latest().temperature
     expect next - last == min(lab.max_step, lab.oven_max - last)
-    specimen.record(Reading.parse(line))
+    specimen.record(next, Reading.parse(line))
   }
 }
 
@@ -75,4 +80,26 @@ test "a fraction that a float can't hold is refused" {
 test "a rise that's too far from several earlier steps is blamed on the first of the lowest" {
   expect advice_for([100, each(100, 110), 200]) is :altered(since) and since.temperature == 20
   expect advice_for([100, 90, 200]) is :altered(since) and since.temperature == 70
+}
+
+test "a reading counts at its own temperature, and the next step goes by that" {
+  (temperature, next) = each((80, 90), (110, 130), (120, 145))
+  var specimen = after(["6 0 8 100", "5.9 0 7.9 101"])
+  specimen.record(temperature, Reading.parse("5.3 0 7.1 104"))
+  expect specimen.latest().temperature == temperature and specimen.advice == :heat_to(next)
+}
+
+test "a step that the lab doesn't allow is refused" {
+  (oven_max, temperature) = each(
+    (700, 79),
+    (700, 121),
+    (700, 70),
+    (700, 20),
+    (100, 101),
+    (700, Int.min_value()),
+    (700, Int.max_value()),
+  )
+
+  var specimen = after(["1 0 0 1", "1 0 0 1"], Lab { oven_max })
+  expect specimen.record(temperature, Reading.parse("1 0 0 1")) fails Refusal.bad_step
 }
