@@ -26,3 +26,18 @@ pub Lab is cli.Cli {
   max_step as "--max-step DEGREES",
   max_rise as "--max-rise FRACTION"
 }
+
+pub fn Lab.as_options(self) -> Text {
+  "--room {@room} --oven-max {@oven_max} --min-step {@min_step} --max-step {@max_step} "
+    + "--max-rise {fraction_text(@max_rise)}"
+}
+
+// Reads all five settings, in the order that `as_options` gives them.
+pub fn Lab.from_options(words: [Str]) -> Lab? {
+  ["--room", _, "--oven-max", _, "--min-step", _, "--max-step", _, "--max-rise", _] =
+    words else return none
+
+  cli.parse<Lab>("advisor", words) catch _ { return none }
+}
+
+pub fn fraction_text(fraction: Fraction) -> Text { fraction.text().without_trailing_zeros() }

@@ -3,7 +3,7 @@ import ./lab { Celsius, Lab }
 import ./reading { Reading }
 import ./specimen { Refusal, Specimen, Step, is_allowed, is_usable, shows_alteration }
 
-pub type Session { lab: Lab, specimen: Specimen? = none, is_done: Bool = false }
+pub type Session { pub readonly lab: Lab, specimen: Specimen? = none, is_done: Bool = false }
   claim if @specimen is some(specimen) { specimen.lab == @lab }
 
 pub data Refused { reason: Text }
@@ -81,13 +81,17 @@ pub fn Session.answer(edit self, line: Str) -> Text fails Refused {
   }
 
   temperature = @awaited() else fail Refused { reason: "the session is over" }
-  if line.trim().equals_no_case_ascii("done") {
-    @is_done = true
+  if is_word(line, "done") {
+    @finish()
     return "Finished by the technician."
   }
 
   @add_reading(temperature, line)
 }
+
+pub fn is_word(line: Str, word: Str) -> Bool { line.trim().equals_no_case_ascii(word) }
+
+pub fn Session.finish(edit self) { @is_done = true }
 
 // Takes a reading that was made at this temperature, proposed or not, and returns the reply.
 pub fn Session.add_reading(edit self, temperature: Int, line: Str) -> Text fails Refused {
