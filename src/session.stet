@@ -8,6 +8,8 @@ pub type Session { pub readonly lab: Lab, specimen: Specimen? = none, is_done: B
 
 pub data Refused { reason: Text }
 
+const finished = "Finished by the technician."
+
 spec fn Session.steps(self) -> [Step] {
   if @specimen is some(specimen) { specimen.steps } else { [] }
 }
@@ -31,12 +33,23 @@ pub fn Session.new(lab: Lab) -> Session {
   Session { lab }
 }
 
-pub fn Session.opening(self) -> Text {
+pub fn Session.opening(self, can_pause: Bool = false) -> Text {
+  ending = if can_pause { "pause to go on later, or done" } else { "or type done" }
   """
     Steps are {@lab.min_step} to {@lab.max_step} °C, up to {@lab.oven_max} °C. Susceptibility may rise by at most {allowed_rise(@lab)}.
-    Type each reading as x y z susceptibility, or type done to finish.
-    Measure at room temperature, {@lab.room} °C.
+    Type each reading as x y z susceptibility, {ending} to finish.
+    {@progress()}
     """
+}
+
+// Lists any readings so far, and says what comes next.
+fn Session.progress(self) -> Text {
+  specimen = @specimen else {
+    return if @is_done { finished } else { "Measure at room temperature, {@lab.room} °C." }
+  }
+
+  listed = specimen.steps.map(step => "{summary(step)}\n").join("")
+  listed + if @is_done { finished } else { advice(specimen) }
 }
 
 // Returns the temperature whose reading comes next, or none if the session is over.
@@ -83,7 +96,7 @@ pub fn Session.answer(edit self, line: Str) -> Text fails Refused {
   temperature = @awaited() else fail Refused { reason: "the session is over" }
   if is_word(line, "done") {
     @finish()
-    return "Finished by the technician."
+    return finished
   }
 
   @add_reading(temperature, line)
@@ -139,19 +152,19 @@ fn Session.record(edit self, temperature: Int, reading: Reading) -> Text {
   report(specimen)
 }
 
-fn report(specimen: Specimen) -> Text {
-  step = specimen.latest()
-  advice = match specimen.advice {
+fn report(specimen: Specimen) -> Text { "{summary(specimen.latest())}\n{advice(specimen)}" }
+
+fn summary(step: Step) -> Text {
+  "{step.temperature} °C: remaining {step.remaining.to_fixed(4)}, susceptibility {step.reading.susceptibility}"
+}
+
+fn advice(specimen: Specimen) -> Text {
+  match specimen.advice {
     :heat_to(next) => "Heat to {next} °C, cool, and measure."
     :altered(since) => alteration(specimen, since)
     :oven_limit =>
       "Finished: another step would pass the oven's maximum of {specimen.lab.oven_max} °C."
   }
-
-  """
-    {step.temperature} °C: remaining {step.remaining.to_fixed(4)}, susceptibility {step.reading.susceptibility}
-    {advice}
-    """
 }
 
 fn alteration(specimen: Specimen, since: Step) -> Text {

@@ -105,3 +105,25 @@ test "the first reading has to be at room temperature" {
   expect session.add_reading(each(19, 21, 70), "1 0 0 1") fails Refused { .. }
   expect session.add_reading(20, "1 0 0 1").ends_with("Heat to 70 °C, cool, and measure.")
 }
+
+test "a session that's under way opens with its readings, and only the last one's advice" {
+  var session = Session(Lab {})
+  _ = session.answer("6 0 8 100")
+  _ = session.answer("5.9 0 7.9 101")
+  expect session.opening(can_pause: true).lines()[1..] == [
+    "Type each reading as x y z susceptibility, pause to go on later, or done to finish.",
+    "20 °C: remaining 1.0000, susceptibility 100",
+    "70 °C: remaining 0.9860, susceptibility 101",
+    "Heat to 120 °C, cool, and measure.",
+  ]
+
+  session.finish()
+  expect session.opening(can_pause: true).lines()[3..]
+    == ["70 °C: remaining 0.9860, susceptibility 101", "Finished by the technician."]
+}
+
+test "a session that was finished before its first reading doesn't ask for one" {
+  var session = Session(Lab {})
+  session.finish()
+  expect session.opening(can_pause: true).lines()[2..] == ["Finished by the technician."]
+}
