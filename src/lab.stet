@@ -1,4 +1,4 @@
-// The lab's settings, which are the program's whole command line.
+// The lab's settings, which come from the command line or from a record.
 import cli
 
 pub type Celsius = Int where it >= 0, "can't be below 0"
@@ -8,24 +8,16 @@ pub type Degrees = Int where it >= 1, "has to be at least 1"
 // anything.
 pub type Fraction = Decimal(6) where 0 <= it <= 1, "has to be a fraction from 0 to 1, such as 0.2"
 
-// Proposes each temperature for the thermal demagnetization of one specimen.
 pub data Lab {
   room: Celsius = 20,        // the temperature of the first reading, in °C
   oven_max: Celsius = 700,   // the oven's maximum, in °C
   min_step: Degrees = 10,    // the smallest step
   max_step: Degrees = 50,    // the largest step
   max_rise: Fraction = 0.2,  // the allowed rise in susceptibility, as a fraction of the first
-}
-  where min_step <= max_step, "--min-step is above --max-step",
-    min_step <= oven_max - room, "there's no room for a step between --room and --oven-max"
+} where min_step <= max_step, min_step <= oven_max - room
 
-pub Lab is cli.Cli {
-  room as "--room CELSIUS",
-  oven_max as "--oven-max CELSIUS",
-  min_step as "--min-step DEGREES",
-  max_step as "--max-step DEGREES",
-  max_rise as "--max-rise FRACTION"
-}
+// A record's settings are read as a command line's are.
+pub Lab is cli.Cli
 
 pub fn Lab.as_options(self) -> Text {
   "--room {@room} --oven-max {@oven_max} --min-step {@min_step} --max-step {@max_step} "

@@ -6,6 +6,7 @@ import io
 import system
 import ./keyboard { Keyboard, surviving_control_c }
 import ./lab { Lab }
+import ./options { Options }
 import ./session { Session }
 
 // Only a person at a terminal can put a refused line right. From a file or a pipe, no line is read
@@ -49,7 +50,7 @@ fn converse(lab: Lab) {
 fn main() -> u8 {
   claim no_line_was_lost() or result == 2
 
-  lab = cli.read<Lab>("advisor") catch e { return cli.report(e) }
+  lab = cli.read<Options>("advisor").lab() catch e { return cli.report(e) }
   surviving_control_c(() => converse(lab)) catch e { return io.report(2, "advisor: {e}") }
 
   0

@@ -25,6 +25,20 @@ test "settings that can't work are refused" with scenarios {
   })
 }
 
+test "the help gives each setting's real default" with scenarios {
+  usual = Lab {}
+  with_tool(() => {
+    help = run_command("--help").stdout.lines().filter(line => line.ends_with(" by default)"))
+    expect help.map(line => "{line.cut_last('(').1 else ""}") == [
+      "{usual.room} by default)",
+      "{usual.oven_max} by default)",
+      "{usual.min_step} by default)",
+      "{usual.max_step} by default)",
+      "{usual.max_rise} by default)",
+    ]
+  })
+}
+
 // Returns the lines that follow the three opening ones.
 fn replies(arguments: Str, input: [u8]) -> List<Text> {
   outcome = run_command(arguments, input)

@@ -1,0 +1,78 @@
+// The command line. A setting that's left out is none here, since it may come from a record.
+import cli
+import ./lab { Celsius, Degrees, Fraction, Lab, fraction_text }
+
+// Proposes each temperature for the thermal demagnetization of one specimen.
+pub data Options {
+  room: Celsius?,      // the temperature of the first reading, in °C (20 by default)
+  oven_max: Celsius?,  // the oven's maximum, in °C (700 by default)
+  min_step: Degrees?,  // the smallest step (10 by default)
+  max_step: Degrees?,  // the largest step (50 by default)
+  // the allowed rise in susceptibility, as a fraction of the first (0.200000 by default)
+  max_rise: Fraction?,
+}
+
+pub Options is cli.Cli {
+  room as "--room CELSIUS",
+  oven_max as "--oven-max CELSIUS",
+  min_step as "--min-step DEGREES",
+  max_step as "--max-step DEGREES",
+  max_rise as "--max-rise FRACTION"
+}
+
+// Returns the settings for a new specimen.
+pub fn Options.lab(self) -> Lab fails cli.Error {
+  claim if succeeds { @agrees_with(result) }
+
+  usual = Lab {}
+  (room, oven_max) = (@room else usual.room, @oven_max else usual.oven_max)
+  (min_step, max_step) = (@min_step else usual.min_step, @max_step else usual.max_step)
+  if min_step > max_step {
+    fail cli.invalid("advisor", "--min-step is above --max-step")
+  }
+
+  if min_step > oven_max - room {
+    fail cli.invalid("advisor", "there's no room for a step between --room and --oven-max")
+  }
+
+  Lab { room, oven_max, min_step, max_step, max_rise: @max_rise else usual.max_rise }
+}
+
+pub spec fn Options.agrees_with(self, lab: Lab) -> Bool {
+  (@room is none or @room == lab.room)
+    and (@oven_max is none or @oven_max == lab.oven_max)
+    and (@min_step is none or @min_step == lab.min_step)
+    and (@max_step is none or @max_step == lab.max_step)
+    and (@max_rise is none or @max_rise == lab.max_rise)
+}
+
+// Describes the first option that differs from a record's setting, if any does.
+pub fn Options.disagreement(self, recorded: Lab) -> Text? {
+  claim (result is none) == @agrees_with(recorded)
+
+  if @room is some(given) and given != recorded.room {
+    return difference("--room", "{given}", "{recorded.room}")
+  }
+
+  if @oven_max is some(given) and given != recorded.oven_max {
+    return difference("--oven-max", "{given}", "{recorded.oven_max}")
+  }
+
+  if @min_step is some(given) and given != recorded.min_step {
+    return difference("--min-step", "{given}", "{recorded.min_step}")
+  }
+
+  if @max_step is some(given) and given != recorded.max_step {
+    return difference("--max-step", "{given}", "{recorded.max_step}")
+  }
+
+  if @max_rise is some(given) and given != recorded.max_rise {
+    return difference("--max-rise", fraction_text(given), fraction_text(recorded.max_rise))
+  }
+
+  none
+}
+
+fn difference(option: Str, given: Str, recorded: Str) -> Text {
+  "{option} is {recorded} in the record, but {given} was given"
+}
