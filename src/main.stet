@@ -5,9 +5,10 @@ import cli
 import io
 import system
 import ./keyboard { Keyboard, surviving_control_c }
-import ./lab { Lab }
 import ./options { Options }
-import ./session { Session }
+import ./record
+import ./record_file { RecordFile }
+import ./session { Refused, Session, is_word }
 
 // Only a person at a terminal can put a refused line right. From a file or a pipe, no line is read
 // after one, and nothing more is printed.
@@ -26,15 +27,49 @@ RefusedLine is Shown {
   fn text(self) -> LogLine { "line {@number}: {system.unquoted_line(@reason)}." }
 }
 
-fn converse(lab: Lab) {
+// Returns the record's session, or starts a new one in it.
+fn resume(options: Options, path: Path) -> (Session, RecordFile) {
+  // Options that can't work together mustn't leave a file behind.
+  if record_file.is_missing(path) { _ = options.lab() }
+  var file = RecordFile.open(path)
+  replayed = record.replay(file.contents) catch bad {
+    fail record_file.error(path, "line {bad.number}: {bad.reason}")
+  }
+
+  session = replayed else {
+    lab = options.lab()
+    file.save(record.settings_line(lab))
+    return (Session(lab), file)
+  }
+
+  if options.disagreement(session.lab) is some(reason) { fail record_file.error(path, reason) }
+  (session, file)
+}
+
+// Returns the reply to a line, once any record has that line.
+fn respond(edit session: Session, edit file: RecordFile?, temperature: Int, line: Str) -> Text {
+  reply = session.answer(line)
+  if edit file is some(open) { open.save(record.entry(temperature, line)) }
+  reply
+}
+
+fn converse(take session: Session, take file: RecordFile?) {
   is_typed = Terminal.is_terminal(:input)
-  var session = Session(lab), keyboard = Keyboard(), line_number = 0
-  Console.print(session.opening())
+  can_pause = file is not none
+  var keyboard = Keyboard(), line_number = 0
+  Console.print(session.opening(can_pause))
   while session.awaited() is some(temperature) {
-    line = keyboard.read_line(typed => session.objection(typed)) else "done"
+    line = keyboard.read_line(typed => {
+      if can_pause and is_word(typed, "pause") { none } else { session.objection(typed) }
+    }) else if can_pause { "pause" } else { "done" }
+
     line_number += 1
     if not is_typed and line.is_blank() { continue }
-    reply = session.answer(line) catch refused {
+    if can_pause and is_word(line, "pause") {
+      return Console.print("Paused. The next reading is for {temperature} °C.")
+    }
+
+    reply = respond(edit session, edit file, temperature, line) catch Refused(refused) {
       // A file's next line was measured at a later temperature, so it can't stand in for this one.
       if not is_typed {
         fail RefusedLine { number: line_number, reason: refused.reason }
@@ -47,11 +82,20 @@ fn converse(lab: Lab) {
   }
 }
 
+fn run(options: Options) {
+  named = options.record else return converse(Session(options.lab()), none)
+  (session, file) = resume(options, named.path())
+  converse(session, file)
+}
+
 fn main() -> u8 {
   claim no_line_was_lost() or result == 2
 
-  lab = cli.read<Options>("advisor").lab() catch e { return cli.report(e) }
-  surviving_control_c(() => converse(lab)) catch e { return io.report(2, "advisor: {e}") }
+  options = cli.read<Options>("advisor") catch e { return cli.report(e) }
+  surviving_control_c(() => run(options)) catch e {
+    if e is cli.Error(invalid) { return cli.report(invalid) }
+    return io.report(2, "advisor: {e}")
+  }
 
   0
 }

@@ -10,6 +10,7 @@ pub data Options {
   max_step: Degrees?,  // the largest step (50 by default)
   // the allowed rise in susceptibility, as a fraction of the first (0.200000 by default)
   max_rise: Fraction?,
+  record: cli.File?,  // keep the specimen's record in this file, and resume from it
 }
 
 pub Options is cli.Cli {
@@ -17,7 +18,8 @@ pub Options is cli.Cli {
   oven_max as "--oven-max CELSIUS",
   min_step as "--min-step DEGREES",
   max_step as "--max-step DEGREES",
-  max_rise as "--max-rise FRACTION"
+  max_rise as "--max-rise FRACTION",
+  record as "--record FILE"
 }
 
 // Returns the settings for a new specimen.

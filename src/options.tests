@@ -1,5 +1,13 @@
 const recorded = Lab { room: 25, oven_max: 900, min_step: 60, max_step: 100, max_rise: 0.1 }
-const blank = Options { room: none, oven_max: none, min_step: none, max_step: none, max_rise: none }
+
+const blank = Options {
+  room: none,
+  oven_max: none,
+  min_step: none,
+  max_step: none,
+  max_rise: none,
+  record: none,
+}
 
 expect blank.lab() == Lab {}
 

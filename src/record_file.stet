@@ -1,0 +1,52 @@
+// A record on disk, which one run has to itself for as long as it lasts.
+import io
+import system
+
+pub data RecordError { file: Text, reason: Text }
+
+pub RecordError is Shown {
+  fn text(self) -> LogLine {
+    "{system.unquoted_line(@file)}: {system.unquoted_line(@reason)}."
+  }
+}
+
+// `contents` is what the file should hold: what it had at the start, and what's been saved since.
+pub type RecordFile { path: Path, log: io.Appender, pub readonly contents: List<u8> }
+
+pub fn is_missing(path: Path) -> Bool fails RecordError {
+  (io.stat(path) catch e { fail explain(path, e) }) is none
+}
+
+// Creates the file if it's missing.
+pub fn RecordFile.open(path: Path) -> RecordFile fails RecordError {
+  var log = io.open_appender(path, wait: 0s) catch e {
+    if e.reason is :busy { fail error(path, "another run has it open") }
+    fail explain(path, e)
+  }
+
+  // A run that was killed may have left a line that isn't on the disk yet, and this one will reply
+  // to it.
+  log.sync() catch e { fail explain(path, e) }
+  contents = log.file.read_all() catch e { fail explain(path, e) }
+  RecordFile { path, log, contents }
+}
+
+// Adds a line, which is safely on disk when this returns.
+pub fn RecordFile.save(edit self, line: Str) fails RecordError {
+  {
+    @log.add(line)
+    @log.sync()
+  } catch e {
+    fail explain(@path, e)
+  }
+
+  @contents.extend(line)
+}
+
+pub fn error(path: Path, reason: Str) -> RecordError {
+  RecordError { file: path.display(), reason }
+}
+
+fn explain(path: Path, e: io.Error) -> RecordError {
+  error(path, e.unquoted().trim_prefix("{e.path}: "))
+}
