@@ -1,7 +1,9 @@
 // These tests run the real main on a simulated machine.
+import io
 import extra/tui
 import server/scenarios {
-  CommandResult, HostProcess, becomes_true, read_file, run_command, start_command, write_file,
+  CommandResult, HostProcess, becomes_true, check_concurrent, main_host, read_file, remove_file,
+  run_command, start_command, write_file,
 }
 import ./lab { Lab }
 import ./model { Blank, Line, Measured, Settings, Slip, Source }
@@ -734,5 +736,78 @@ test "a record that can't be opened is named, with the reason" with scenarios {
     write_file("folder/a.txt", "")
     expect run_command("--record {file}")
       == CommandResult { exit_code: 2, stderr: "advisor: {file}: {reason}.\n" }
+  })
+}
+
+// Starts a run on a.txt, and waits until it has proposed this temperature.
+fn waiting_for(temperature: Int) -> HostProcess {
+  app = start_command("--record a.txt")
+  expect becomes_true(1s, () => app.stdout().contains("Heat to {temperature} °C"))
+  app
+}
+
+const interfered = "advisor: a.txt: it was edited, replaced or removed during this run.\n"
+
+test "a record is one run's until that's killed, and its removal is noticed" with scenarios {
+  with_tool(() => {
+    write_file("a.txt", two_readings)
+    first = waiting_for(120)
+    expect complaint() == "advisor: a.txt: another run has it open."
+    press_piped(first, "5.3 0 7.1 104\n", "Heat to 145 °C")
+    first.signal(:kill)
+    expect first.wait_for_exit(1s) is not none
+
+    third = waiting_for(145)
+    printed = third.stdout()
+    remove_file("a.txt")
+    third.type_text("5 0 6.6 105\n")
+    expect third.wait_for_exit(1s) == 2 and third.stdout() == printed
+    expect third.stderr() == interfered and read_file("a.txt") is none
+  })
+}
+
+fn press_piped(app: HostProcess, input: Str, expected: Str) {
+  app.type_text(input)
+  expect becomes_true(1s, () => app.stdout().contains(expected))
+}
+
+type Interference = edited_in_place | added_to | cut | replaced_by_a_copy | moved | removed
+
+fn interfere(interference: Interference) {
+  match interference {
+    :edited_in_place => io.open_to_write("a.txt").write_at(two_readings.size - 3, "3")
+    :added_to => io.open_to_write("a.txt").add("done\n")
+    :cut => io.open_to_write("a.txt").resize(settings_line.size)
+    :replaced_by_a_copy => io.save("a.txt", io.read("a.txt"))
+    :moved => io.rename("a.txt", "b.txt")
+    :removed => io.remove("a.txt")
+  }
+}
+
+test "the next save notices any change to the record, and leaves it so" with scenarios {
+  with_tool(() => {
+    write_file("a.txt", two_readings)
+    app = waiting_for(120)
+    if each(false, true) { press_piped(app, "5.3 0 7.1 104\n", "Heat to 145 °C") }
+    printed = app.stdout()
+    interference = each(Interference.all)
+    main_host().run_function(() => interfere(interference) catch e { panic("{e}") })
+    changed = (read_file("a.txt"), read_file("b.txt"))
+    app.type_text(each("5 0 6.6 105\n", "done\n"))
+    expect app.wait_for_exit(1s) == 2 and app.stdout() == printed and app.stderr() == interfered
+    expect (read_file("a.txt"), read_file("b.txt")) == changed
+  })
+}
+
+test "two runs at once act as one after the other, or one gives way" with scenarios {
+  with_tool(() => {
+    if each(false, true) { write_file("a.txt", two_readings) }
+    check_concurrent(
+      "--record a.txt",
+      "--record a.txt",
+      busy: ["another run"],
+      first_input: "5.3 0 7.1 104\n",
+      second_input: each("5 0 6.6 105\n", "done\n"),
+    )
   })
 }

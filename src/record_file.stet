@@ -34,6 +34,7 @@ pub fn RecordFile.open(path: Path) -> RecordFile fails RecordError {
 // Adds a line, which is safely on disk when this returns.
 pub fn RecordFile.save(edit self, line: Str) fails RecordError {
   {
+    @check_unchanged()
     @log.add(line)
     @log.sync()
   } catch e {
@@ -43,10 +44,22 @@ pub fn RecordFile.save(edit self, line: Str) fails RecordError {
   @contents.extend(line)
 }
 
+// This compares the bytes, since a file's size and time can both stay the same through an edit.
+fn RecordFile.check_unchanged(self) fails io.Error {
+  named = io.stat(@path) else fail @log.file.error(:changed)
+  if not named.is_same_file(@log.file.stat()) or @log.file.read_all() != @contents {
+    fail @log.file.error(:changed)
+  }
+}
+
 pub fn error(path: Path, reason: Str) -> RecordError {
   RecordError { file: path.display(), reason }
 }
 
 fn explain(path: Path, e: io.Error) -> RecordError {
+  if e.reason is :changed {
+    return error(path, "it was edited, replaced or removed during this run")
+  }
+
   error(path, e.unquoted().trim_prefix("{e.path}: "))
 }
