@@ -22,7 +22,8 @@ None.
 12. Pausing and resuming an unedited record never changes a proposal or a stop.
 13. No option or input gets another proposal for a specimen whose record shows it stopped or
     finished.
-14. A failure leaves the record as it was.
+14. A failure leaves the record as it was. If the disk won't let a failed save be taken back, the
+    message says that the line may be left.
 
 ## Other rules
 - Susceptibilities are compared exactly, and a rise of exactly the limit is allowed. One with more
@@ -66,5 +67,5 @@ None.
 - Options that can't work together create no record. If a new record's settings can't be saved, an
   empty file may be left, which counts as a missing one.
 - A record that's replaced during a run ends it at the next save, even if the new file is an exact
-  copy. `pause` saves nothing, so it doesn't notice.
+  copy. So may one that's only touched. `pause` saves nothing, so it doesn't notice.
 - A run that's killed between a save and its reply leaves that reading in the record.

@@ -4,10 +4,11 @@ must only panic explicitly
 import cli
 import io
 import system
+import tasks
 import ./keyboard { Keyboard, surviving_control_c }
 import ./options { Options }
 import ./record
-import ./record_file { RecordFile }
+import ./record_file { RecordError, RecordFile }
 import ./session { Refused, Session, is_word }
 
 // Only a person at a terminal can put a refused line right. From a file or a pipe, no line is read
@@ -28,22 +29,20 @@ RefusedLine is Shown {
 }
 
 // Returns the record's session, or starts a new one in it.
-fn resume(options: Options, path: Path) -> (Session, RecordFile) {
-  // Options that can't work together mustn't leave a file behind.
-  if record_file.is_missing(path) { _ = options.lab() }
-  var file = RecordFile.open(path)
+fn resume(options: Options, edit file: RecordFile) -> Session {
   replayed = record.replay(file.contents) catch bad {
-    fail record_file.error(path, "line {bad.number}: {bad.reason}")
+    fail file.error("line {bad.number}: {bad.reason}")
   }
 
   session = replayed else {
     lab = options.lab()
     file.save(record.settings_line(lab))
-    return (Session(lab), file)
+    return Session(lab)
   }
 
-  if options.disagreement(session.lab) is some(reason) { fail record_file.error(path, reason) }
-  (session, file)
+  if options.disagreement(session.lab) is some(reason) { fail file.error(reason) }
+  file.sync()
+  session
 }
 
 // Returns the reply to a line, once any record has that line.
@@ -53,7 +52,7 @@ fn respond(edit session: Session, edit file: RecordFile?, temperature: Int, line
   reply
 }
 
-fn converse(take session: Session, take file: RecordFile?) {
+fn converse(take session: Session, edit file: RecordFile?) {
   is_typed = Terminal.is_terminal(:input)
   can_pause = file is not none
   var keyboard = Keyboard(), line_number = 0
@@ -83,9 +82,25 @@ fn converse(take session: Session, take file: RecordFile?) {
 }
 
 fn run(options: Options) {
-  named = options.record else return converse(Session(options.lab()), none)
-  (session, file) = resume(options, named.path())
-  converse(session, file)
+  var file: RecordFile? = none
+  if options.record is some(named) {
+    // Options that can't work together mustn't leave a file behind.
+    if record_file.is_missing(named.path()) { _ = options.lab() }
+    file = RecordFile.open(named.path())
+  }
+
+  {
+    session = if edit file is some(open) {
+      resume(options, edit open)
+    } else {
+      Session(options.lab())
+    }
+
+    converse(session, edit file)
+  } catch RecordError(e) {
+    // A failure gets one line, and dropping a file whose sync has failed would log a second.
+    tasks.quit(io.report(2, "advisor: {e}"))
+  }
 }
 
 fn main() -> u8 {

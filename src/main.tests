@@ -1,9 +1,10 @@
 // These tests run the real main on a simulated machine.
 import io
+import sim
 import extra/tui
 import server/scenarios {
-  CommandResult, HostProcess, becomes_true, check_concurrent, main_host, read_file, remove_file,
-  run_command, start_command, write_file,
+  CommandResult, DiskFault, HostProcess, becomes_true, check_concurrent, main_host, read_file,
+  remove_file, run_command, power_loss, set_disk_fault, start_command, write_file,
 }
 import ./lab { Lab }
 import ./model { Blank, Line, Measured, Settings, Slip, Source }
@@ -809,5 +810,80 @@ test "two runs at once act as one after the other, or one gives way" with scenar
       first_input: "5.3 0 7.1 104\n",
       second_input: each("5 0 6.6 105\n", "done\n"),
     )
+  })
+}
+
+test "a save that fails ends the run with no reply, and leaves the record as it was"
+    with scenarios {
+  with_tool(() => {
+    write_file("a.txt", two_readings)
+    app = waiting_for(120)
+    fault = each("no room", "room for a part", "a failed sync")
+    match fault {
+      "no room" => set_disk_fault(:full)
+      "room for a part" => main_host().edit_disk(disk => { disk.free_bytes = 3 })
+      else => set_disk_fault(:error)
+    }
+
+    app.type_text(each("5.3 0 7.1 104\n", "done\n"))
+    expect app.wait_for_exit(1s) == 2 and app.stdout() == resumed
+
+    // Where no sync works, taking the line back can't be made to last.
+    reason = if fault == "a failed sync" {
+      "the system reported an error, and the unsaved line may be left at its end"
+    } else {
+      "the disk is full"
+    }
+
+    expect app.stderr() == "advisor: a.txt: {reason}.\n"
+    expect read_file("a.txt") == two_readings
+  })
+}
+
+test "a disk that fails at the start leaves the record as it was" with scenarios {
+  (has_readings, fault) =
+    each((false, DiskFault.full), (false, DiskFault.error), (true, DiskFault.error))
+  with_tool(() => {
+    write_file("a.txt", if has_readings { two_readings } else { "" })
+    set_disk_fault(fault)
+    expect complaint().starts_with("advisor: a.txt: ")
+  })
+}
+
+// Returns the part of the record that this output has replied to.
+fn replied_to(stdout: Str) -> Text {
+  replies = [
+    ("Steps are", settings_line),
+    ("20 °C: remaining", "20 6 0 8 100\n"),
+    ("70 °C: remaining", "70 5.9 0 7.9 101\n"),
+    ("Finished by", "done\n"),
+  ]
+
+  replies.filter(((reply, _)) => stdout.contains(reply)).map(((_, line)) => line).join("")
+}
+
+// Any two kinds of fault may meet. With all three, a kill just after a failed sync leaves a line
+// that the next run can't tell from a saved one, and a power cut then loses it.
+test "whatever fails, all that got a reply stays in the record" with scenarios {
+  left_out = each(sim.FaultKind.error, sim.FaultKind.crash, sim.FaultKind.power_loss)
+  with_tool(() => {
+    first = simulate(except: [left_out], () => {
+      run_command("--record a.txt", "6 0 8 100\n5.9 0 7.9 101\ndone\n")
+    })
+
+    if first.exit_code == 2 {
+      (saved, replied) = (read_file("a.txt") else "", replied_to(first.stdout))
+      if first.stderr.ends_with(", and the unsaved line may be left at its end.\n") {
+        expect (two_readings + "done\n").starts_with(saved)
+        expect saved.strip_prefix(replied) is some(rest) and rest.lines().size <= 1
+      } else {
+        expect saved == replied
+      }
+    }
+
+    // A second run also replies to a line that the first one wrote just before it was killed.
+    second = if each(false, true) { run_command("--record a.txt").stdout } else { "" }
+    if left_out != :power_loss { power_loss() }
+    expect (read_file("a.txt") else "").starts_with(replied_to(first.stdout + second))
   })
 }

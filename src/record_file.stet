@@ -24,21 +24,31 @@ pub fn RecordFile.open(path: Path) -> RecordFile fails RecordError {
     fail explain(path, e)
   }
 
-  // A run that was killed may have left a line that isn't on the disk yet, and this one will reply
-  // to it.
-  log.sync() catch e { fail explain(path, e) }
   contents = log.file.read_all() catch e { fail explain(path, e) }
   RecordFile { path, log, contents }
 }
 
+// A run that was killed may have left a line that isn't safely on disk until this is called.
+pub fn RecordFile.sync(edit self) fails RecordError {
+  @log.sync() catch e { fail explain(@path, e) }
+}
+
 // Adds a line, which is safely on disk when this returns.
 pub fn RecordFile.save(edit self, line: Str) fails RecordError {
+  @check_unchanged() catch e { fail explain(@path, e) }
   {
-    @check_unchanged()
     @log.add(line)
     @log.sync()
   } catch e {
-    fail explain(@path, e)
+    failure = explain(@path, e)
+    if e.reason is :changed { fail failure }
+
+    // The appender has tried to take the line back, but doesn't say whether it could.
+    @log.cut_to(@contents.size) catch _ {
+      fail error(@path, "{failure.reason}, and the unsaved line may be left at its end")
+    }
+
+    fail failure
   }
 
   @contents.extend(line)
@@ -52,14 +62,14 @@ fn RecordFile.check_unchanged(self) fails io.Error {
   }
 }
 
-pub fn error(path: Path, reason: Str) -> RecordError {
-  RecordError { file: path.display(), reason }
-}
+pub fn RecordFile.error(self, reason: Str) -> RecordError { error(@path, reason) }
+
+fn error(path: Path, reason: Str) -> RecordError { RecordError { file: path.display(), reason } }
 
 fn explain(path: Path, e: io.Error) -> RecordError {
   if e.reason is :changed {
     return error(path, "it was edited, replaced or removed during this run")
   }
 
-  error(path, e.unquoted().trim_prefix("{e.path}: "))
+  error(path, "{e.reason}")
 }
