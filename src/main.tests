@@ -7,7 +7,7 @@ import server/scenarios {
   remove_file, run_command, power_loss, set_disk_fault, start_command, write_file,
 }
 import ./lab { Lab }
-import ./model { Blank, Line, Measured, Settings, Slip, Source }
+import ./model { Blank, Line, Measured, Record, Settings, Slip, Source, Transcript }
 
 fn with_tool(scene: fn()) { scenarios.run(main, autostart: false, scene) }
 
@@ -317,6 +317,7 @@ fn typed(line: Line, exponent: Int) -> Text {
     :measured(m) => "{m.x}e{exponent} {m.y}e{exponent} {m.z}e{exponent} {m.susceptibility}\n"
     :slip(slip) => "{slip.typed}\n"
     :blank(blank) => "{blank.typed}\n"
+    :pause => "pause\n"
     :done => "done\n"
   }
 }
@@ -327,7 +328,16 @@ fn options(settings: Settings) -> Text {
 }
 
 fn expect_plain_advice(settings: Settings, exponent: Int, source: Source, lines: [Line]) {
-  plain = model.transcript(settings, source, lines)
+  expect_printed(
+    model.transcript(settings, source, lines),
+    options(settings),
+    exponent,
+    source,
+    lines,
+  )
+}
+
+fn expect_printed(plain: Transcript, arguments: Str, exponent: Int, source: Source, lines: [Line]) {
   stdout = plain.printed.join("\n") + "\n"
   expected = match plain.complaint {
     some(complaint) => CommandResult { exit_code: 2, stdout, stderr: "{complaint}\n" }
@@ -336,8 +346,8 @@ fn expect_plain_advice(settings: Settings, exponent: Int, source: Source, lines:
 
   input = lines.map(line => typed(line, exponent)).join("")
   match source {
-    :terminal => expect run_typed(options(settings), input) == expected
-    :pipe => expect run_command(options(settings), input) == expected
+    :terminal => expect run_typed(arguments, input) == expected
+    :pipe => expect run_command(arguments, input) == expected
   }
 }
 
@@ -885,5 +895,55 @@ test "whatever fails, all that got a reply stays in the record" with scenarios {
     second = if each(false, true) { run_command("--record a.txt").stdout } else { "" }
     if left_out != :power_loss { power_loss() }
     expect (read_file("a.txt") else "").starts_with(replied_to(first.stdout + second))
+  })
+}
+
+// One run on a record, which gets the next few lines. Afterwards, the technician may correct the
+// last step to this many degrees more than the smallest.
+data Day { line_count: Few, source: Source, says_pause: Bool, has_options: Bool, correction: Span? }
+type Few = Int where 0 <= it <= 5
+type Days = List<Day> where it.size <= 6
+
+fn record_text(settings: Settings, exponent: Int, record: Record) -> Text {
+  fraction = "{settings.millionths / 1_000_000}.{(settings.millionths % 1_000_000).zero_pad(6)}"
+  var text = "settings "
+    + options(settings).replace("{settings.millionths}e-6", fraction.without_trailing_zeros())
+    + "\n"
+  for row in record.rows {
+    text.add("{row.temperature} {typed(:measured(row.measured), exponent)}")
+  }
+
+  if record.is_done { text + "done\n" } else { text }
+}
+
+test "each day's output and record agree with a plain advisor's, through pauses and corrections" (
+  drawn: DrawnLab,
+  millions: Millions,
+  exponent: Exponent,
+  heatings: List<Heating>,
+  ending: Ending,
+  days: Days,
+) with scenarios {
+  settings = settings_of(drawn)
+  lines = lines_of(settings.millionths, millions, heatings, ending)
+  with_tool(() => {
+    var record = Record {}, used = 0
+    for index, day in days {
+      var today = copy lines[used..].first_items(day.line_count)
+      used += today.size
+      if day.says_pause { today += [Line.pause, Line.done] }
+      arguments = if index == 0 or day.has_options { options(settings) } else { "" }
+      plain = model.run(settings, day.source, today, edit record)
+      expect_printed(plain, "--record a.txt {arguments}", exponent, day.source, today)
+      expect read_file("a.txt") == record_text(settings, exponent, record)
+
+      if day.correction is some(extra) and record.rows.size >= 2 and not record.is_done {
+        last = record.rows.size - 1
+        step = min(settings.min_step + extra, settings.max_step)
+        record.rows[last].temperature =
+          min(record.rows[last - 1].temperature + step, settings.oven_max)
+        write_file("a.txt", record_text(settings, exponent, record))
+      }
+    }
   })
 }

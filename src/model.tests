@@ -3,7 +3,7 @@
 
 pub data Settings { room: Int, oven_max: Int, min_step: Int, max_step: Int, millionths: Int }
 pub data Measured { x: Int, y: Int, z: Int, susceptibility: Int }
-pub type Line = measured(Measured) | slip(Slip) | blank(Blank) | done
+pub type Line = measured(Measured) | slip(Slip) | blank(Blank) | pause | done
 pub type Source = terminal | pipe
 
 // There's a slip for each reason to refuse a line. The last two are only refused as a first
@@ -28,7 +28,8 @@ pub table Blank | typed: Str {
 // The lines on standard output, and the one on standard error if the run was cut short.
 pub data Transcript { printed: List<Text>, complaint: Text? = none }
 
-data Row { temperature: Int, measured: Measured }
+pub data Row { temperature: Int, measured: Measured }
+pub data Record { rows: List<Row> = [], is_done: Bool = false }
 
 fn square(n: Int) -> Int { n * n }
 fn squared_length(m: Measured) -> Int { square(m.x) + square(m.y) + square(m.z) }
@@ -64,24 +65,80 @@ fn risen_from(settings: Settings, rows: [Row]) -> Row? {
   rows.first_where(row => values.all(value => row.measured.susceptibility <= value))
 }
 
-// Returns what the console should print.
+fn summary(rows: [Row], row: Row) -> Text {
+  remaining = (F64(squared_length(row.measured)) / F64(squared_length(rows[0].measured))).sqrt()
+  "{row.temperature} °C: remaining {remaining.to_fixed(4)}, "
+    + "susceptibility {row.measured.susceptibility}"
+}
+
+// Prints what follows these rows, and returns the next temperature if there's one.
+fn advise(settings: Settings, rows: [Row], edit printed: List<Text>) -> Int? {
+  Row { temperature, measured } = rows.last() else {
+    printed.push("Measure at room temperature, {settings.room} °C.")
+    return settings.room
+  }
+
+  if risen_from(settings, rows) is some(earlier) {
+    printed += [
+      "STOP: new magnetic minerals are forming. Don't heat this specimen again.",
+      "Susceptibility rose from {earlier.measured.susceptibility} at {earlier.temperature} °C "
+        + "to {measured.susceptibility} at {temperature} °C.",
+      "That rise is more than {percent(settings)} of the room-temperature value, "
+        + "{rows[0].measured.susceptibility}.",
+    ]
+
+    return none
+  }
+
+  if temperature + settings.min_step > settings.oven_max {
+    printed.push("Finished: another step would pass the oven's maximum of {settings.oven_max} °C.")
+    return none
+  }
+
+  next = min(temperature + step(settings, rows), settings.oven_max)
+  printed.push("Heat to {next} °C, cool, and measure.")
+  next
+}
+
+// Returns what the console should print without a record.
 pub fn transcript(settings: Settings, source: Source, lines: [Line]) -> Transcript {
+  var unsaved = Record {}
+  run(settings, source, lines, edit unsaved, is_recorded: false)
+}
+
+// Returns what one run should print, and adds what it accepts to the record.
+pub fn run(
+  settings: Settings,
+  source: Source,
+  lines: [Line],
+  edit record: Record,
+  is_recorded: Bool = true,
+) -> Transcript {
   var printed: List<Text> = [
     "Steps are {settings.min_step} to {settings.max_step} °C, up to {settings.oven_max} °C. "
       + "Susceptibility may rise by at most {percent(settings)}.",
-    "Type each reading as x y z susceptibility, or type done to finish.",
-    "Measure at room temperature, {settings.room} °C.",
+    if is_recorded {
+      "Type each reading as x y z susceptibility, pause to go on later, or done to finish."
+    } else {
+      "Type each reading as x y z susceptibility, or type done to finish."
+    },
   ]
 
-  var rows = List<Row>(), temperature = settings.room
+  for row in record.rows { printed.push(summary(record.rows, row)) }
+  if record.is_done {
+    return Transcript { printed: printed + ["Finished by the technician."] }
+  }
+
+  var temperature = advise(settings, record.rows, edit printed) else return Transcript { printed }
   for index, line in lines {
-    if line is :done { break }
+    if line is :done { record.is_done = true }
+    if line is :done or (line is :pause and is_recorded) { break }
     if line is :blank(_) and source == :pipe { continue }
     :measured(measured) = line else {
-      reason = if line is :slip(slip) {
-        slip.reason
-      } else {
-        "expected 4 numbers with spaces between them, but found 0"
+      reason = match line {
+        :slip(slip) => slip.reason
+        :pause => "expected 4 numbers with spaces between them, but found 1"
+        else => "expected 4 numbers with spaces between them, but found 0"
       }
 
       if source == :pipe {
@@ -93,32 +150,14 @@ pub fn transcript(settings: Settings, source: Source, lines: [Line]) -> Transcri
       continue
     }
 
-    rows.push(Row { temperature, measured })
-    (first, now) = (rows[0].measured, measured.susceptibility)
-    remaining = (F64(squared_length(measured)) / F64(squared_length(first))).sqrt()
-    printed.push("{temperature} °C: remaining {remaining.to_fixed(4)}, susceptibility {now}")
+    row = Row { temperature, measured }
+    record.rows.push(row)
+    printed.push(summary(record.rows, row))
+    temperature = advise(settings, record.rows, edit printed) else return Transcript { printed }
+  }
 
-    if risen_from(settings, rows) is some(earlier) {
-      printed += [
-        "STOP: new magnetic minerals are forming. Don't heat this specimen again.",
-        "Susceptibility rose from {earlier.measured.susceptibility} at {earlier.temperature} °C "
-          + "to {now} at {temperature} °C.",
-        "That rise is more than {percent(settings)} of the room-temperature value, "
-          + "{first.susceptibility}.",
-      ]
-
-      return Transcript { printed }
-    }
-
-    if temperature + settings.min_step > settings.oven_max {
-      printed.push(
-        "Finished: another step would pass the oven's maximum of {settings.oven_max} °C."
-      )
-      return Transcript { printed }
-    }
-
-    temperature = min(temperature + step(settings, rows), settings.oven_max)
-    printed.push("Heat to {temperature} °C, cool, and measure.")
+  if is_recorded and not record.is_done {
+    return Transcript { printed: printed + ["Paused. The next reading is for {temperature} °C."] }
   }
 
   Transcript { printed: printed + ["Finished by the technician."] }
