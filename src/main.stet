@@ -18,8 +18,13 @@ claim before Console.print(_) { no_line_was_lost() }
 claim never uses Stdin except [Keyboard.new, Keyboard.read_line]
 claim never uses Stdout except [Console.print, Keyboard.read_line, cli.read, cli.report]
 
+// Nothing is read or printed after a failed save, and only `respond` makes a reply.
+claim before Keyboard.read_line(_, _) { RecordFile.save never failed }
+claim before Console.print(_) { RecordFile.save never failed }
+claim never uses Session.answer except [respond, Session.objection]
+
 spec fn no_line_was_lost() -> Bool {
-  Session.answer never failed or Terminal.is_terminal(:input) returned true
+  respond never failed or Terminal.is_terminal(:input) returned true
 }
 
 data RefusedLine { number: Int, reason: Text }
@@ -30,6 +35,18 @@ RefusedLine is Shown {
 
 // Returns the record's session, or starts a new one in it.
 fn resume(options: Options, edit file: RecordFile) -> Session {
+  claim if succeeds { options.agrees_with(result.lab) }
+
+  // No option changes what the record says, and resuming adds nothing to it.
+  claim if succeeds {
+    any record.replay(contents) returned found {
+      contents == old file.contents
+        and if found is some(recorded) {
+          identical(result, recorded) and RecordFile.save never called
+        }
+    }
+  }
+
   replayed = record.replay(file.contents) catch bad {
     fail file.error("line {bad.number}: {bad.reason}")
   }
@@ -47,17 +64,35 @@ fn resume(options: Options, edit file: RecordFile) -> Session {
 
 // Returns the reply to a line, once any record has that line.
 fn respond(edit session: Session, edit file: RecordFile?, temperature: Int, line: Str) -> Text {
+  proved require session.awaited() == temperature
+  claim (file is none) == (old file is none)
+  claim if succeeds and file is not none {
+    any RecordFile.save(_, saved) returned _ { saved == record.entry(temperature, line) }
+  }
+
+  // A refused line fails, and leaves no trace.
+  claim if succeeds { Session.answer never failed }
+  claim before RecordFile.save(_, _) { Session.answer returned _ }
+
   reply = session.answer(line)
   if edit file is some(open) { open.save(record.entry(temperature, line)) }
   reply
 }
 
 fn converse(take session: Session, edit file: RecordFile?) {
+  // A stopped or finished specimen reads no input, and saves nothing.
+  claim if (old session).awaited() is none {
+    Keyboard.read_line never called and RecordFile.save never called
+  }
+
   is_typed = Terminal.is_terminal(:input)
   can_pause = file is not none
   var keyboard = Keyboard(), line_number = 0
   Console.print(session.opening(can_pause))
   while session.awaited() is some(temperature) {
+    invariant if (old session).awaited() is none { identical(session, old session) }
+    invariant RecordFile.save never failed
+
     line = keyboard.read_line(typed => {
       if can_pause and is_word(typed, "pause") { none } else { session.objection(typed) }
     }) else if can_pause { "pause" } else { "done" }

@@ -35,6 +35,13 @@ pub fn RecordFile.sync(edit self) fails RecordError {
 
 // Adds a line, which is safely on disk when this returns.
 pub fn RecordFile.save(edit self, line: Str) fails RecordError {
+  claim if succeeds {
+    @log.added == old @log.added + line.bytes and @log.synced_size == @log.size
+  }
+
+  claim if succeeds { io.Appender.sync returned _ }
+  claim before io.Appender.add(_, _) { RecordFile.check_unchanged returned _ }
+
   @check_unchanged() catch e { fail explain(@path, e) }
   {
     @log.add(line)

@@ -116,6 +116,13 @@ pub proof fn any_real_rock_is_usable(first: Step, later: [Step], reading: Readin
   claim is_usable([first] + later, reading)
 }
 
+// Nothing else goes into the advice, so a specimen that's rebuilt from its steps gets the same.
+pub proof fn advice_follows_from_steps(a: Specimen, b: Specimen) {
+  require a.lab == b.lab, identical(a.steps, b.steps)
+
+  claim identical(a.advice, b.advice)
+}
+
 // Starts from the room-temperature reading. No rate is known yet, so it proposes the largest step.
 pub fn Specimen.new(lab: Lab, reading: Reading) -> Specimen {
   claim succeeds == is_usable([], reading)
