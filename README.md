@@ -33,19 +33,50 @@ units as long as they stay the same. Numbers such as `2.4e-6` are fine.
 | `--oven-max` | 700 | the oven's maximum |
 | `--min-step`, `--max-step` | 10, 50 | the smallest and largest step |
 | `--max-rise` | 0.2 | the allowed rise in susceptibility, as a fraction (0 to 1) of the first |
+| `--record` | | a file that keeps the specimen's record, so that it can be resumed |
 
 Each step aims to change the magnetization by 5% of its first length, going by the last step's rate.
 The change is the vector difference, so a swing in direction shortens the step too. A rise in
 susceptibility counts from the lowest reading so far, however many steps it takes.
 
 At a terminal, a bad line stays in place to be mended, Up recalls earlier readings, Ctrl-C drops the
-line, and Ctrl-D on an empty line finishes. `tmp/main | tee log` keeps a copy of the replies.
+line, and Ctrl-D on an empty line finishes, or with a record pauses. `tmp/main | tee log` keeps a copy
+of the replies.
 
 Readings can also come from a pipe or a file, one to a line. Blank lines are skipped there, and the
 first refused line ends the run, with `advisor: line N: REASON.` on standard error. Lines count from
-1, blank ones included. The same options and readings always give the same proposals, so to resume a
-specimen, enter its readings again. The exit code is 0 however the specimen ends, and 2 for a bad
-option, unreadable input, or a refused line in a pipe or a file.
+1, blank ones included. The exit code is 0 however the specimen ends or pauses, and 2 for a bad
+option, unreadable input, a refused line in a pipe or a file, or a failure of the record.
+
+## Keeping a record
+With `--record FILE`, the settings and each accepted reading are saved before the reply is printed:
+
+    settings --room 20 --oven-max 700 --min-step 10 --max-step 50 --max-rise 0.2
+    20 6 0 8 100
+    70 5.9 0 7.9 101
+
+Type `pause`, or end the input, to go on later. `done` finishes the specimen for good. To resume, run
+it with the same `--record`: it lists the readings so far, and then the last one's advice. The
+record's settings apply, and an option with any other value is refused. A stopped or finished
+specimen is only shown.
+
+**After a refused line in a pipe or a file, feed in only the rest,** starting with that line, mended.
+The readings before it are saved already, and would be taken again for later temperatures. After a
+kill or a failed save, resume with no input first, to see which reading is next.
+
+Between runs you can correct the record by hand. Each reading counts at the temperature on its line,
+and the advice is worked out afresh. Blank lines and extra white space are allowed. The record is
+refused, with `advisor: FILE: line N: REASON.`, at the first of these:
+- a first line that isn't five valid settings, in the order above
+- a line that's neither `done` nor a whole temperature and a reading that the console would accept
+- a first temperature that isn't the room's, or a later one that isn't a step that the lab allows
+- a line after `done`, a stop or the oven's maximum
+- a last line with no line break, since a crash may have cut it short. Check its numbers before you
+  add one.
+
+A run ends with `advisor: FILE: REASON.` if an option disagrees with the record, the file can't be
+read or written, or another run has it open. So it does at the next save, with no reply to that line,
+if the record was edited, replaced or removed meanwhile.
 
 ## What's proved
 For any settings and any typed lines:
@@ -60,14 +91,26 @@ For any settings and any typed lines:
 - Each step's remaining fraction is its length over the first one's, in floating point.
 - Until the session ends, a line is accepted exactly when it's `done`, or four readable numbers
   within a float's limits (NOTES.md). Any first length from 1e-25 to 1e25 is within them, and after
-  that any length up to 1e25. The check that the line editor calls gives the same answer.
-- An accepted reading is recorded as it was read, at the temperature that was asked for. A refused
+  that any length up to 1e25. The check that the line editor calls gives the same answer. With a
+  record, `pause` is picked out first, and a failed save ends the run.
+- An accepted reading counts as it was read, at the temperature that was asked for. A refused
   line changes nothing.
 - Once a line from a file or a pipe is refused, no other line is read, no more replies are printed,
   and the exit code is 2.
 - The first heating is the largest step, and so is one that follows a measured change of zero. Only
   the oven's maximum cuts a step short.
 - The program's own arithmetic and indexes can't crash it, apart from the run-time checks below.
+
+With a record:
+- A line only gets its reply once it has been written to the record and synced. A refused line isn't
+  saved, and after a failed save nothing is read and no reply is printed.
+- A reading from the record is taken exactly when the console would take it and the lab allows its
+  temperature, and it counts at that temperature. So the rules above hold for corrected records too.
+- The same settings and the same steps always give the same proposal or stop. That the record's text
+  gives back the same settings and steps is only tested.
+- A run goes on only if each option that's given has its recorded value, and no option changes the
+  session that was read from the record. If that's stopped or finished, no input is read and nothing
+  is saved.
 
 With a `--max-step` of up to 10,000, and a measured change of up to 1e30 times the first length (a
 difference above 1.8e308 overflows a float, and gets the smallest step):
@@ -88,6 +131,13 @@ the decision. They don't cover the text that's printed about it, or a crash insi
 - Reading the options, and the line editor with its history. test/terminal.py tries Ctrl-C at a real
   pseudo-terminal, and needs Python 3.
 - Step sizes beyond the ranges above.
+- Pausing, and writing and reading the record's text. Generated sessions of several days, with
+  corrected temperatures, compare each day's output and record with the plain advisor's.
+- Keeping a second run out, noticing an edit, and taking a failed save back. test/record.py tries
+  these in a real folder.
+- That what got a reply survives kills, disk errors and power cuts, with any two of those kinds
+  together. All three can lose a line: one whose sync failed just before a kill looks saved to the next
+  run, until the power fails.
 
 ## What's checked at run time
 The options' ranges are checked when the program starts. Reading a susceptibility checks that its
