@@ -1,7 +1,11 @@
 # Notes
 
 ## Open questions
-None.
+- Is the smallest step meant to give way to `--include`? Cutting a step short can break rule 2: with
+  `--include 75`, the usual 70 °C would leave a step of 5. For now rule 2 holds. The step before is
+  changed, to 65 °C, and a list such as `100,105`, which no allowed steps can follow, is refused.
+- Should the console say when a corrected record has put a listed temperature out of reach, as 95 °C
+  does 100 °C? For now it goes on to the others without a word.
 
 ## Rules that must always hold
 1. Each proposed temperature is above the last one, and no more than the oven's maximum.
@@ -24,6 +28,8 @@ None.
     finished.
 14. A failure leaves the record as it was. If the disk won't let a failed save be taken back, the
     message says that the line may be left.
+15. A specimen that follows the proposals is never heated past a temperature that `--include` lists
+    without being measured at it.
 
 ## Other rules
 - Susceptibilities are compared exactly, and a rise of exactly the limit is allowed. One with more
@@ -36,8 +42,18 @@ None.
 - A nearly demagnetized specimen goes on until the technician ends it.
 - A step that would pass the oven's maximum is cut short to reach it. If less than the smallest step
   is left, the specimen is finished, even a few degrees below the maximum. The last steps aren't
-  planned to land on it.
-- The first heating is the largest step, since no rate is known yet.
+  planned to land on it, unless it's listed.
+- The usual first heating is the largest step, since no rate is known yet.
+- The usual step is changed only if it would pass a listed temperature, or leave a gap to one that no
+  allowed steps add up to. It then becomes the longest shorter step that does neither, or if there's
+  none, the shortest longer one. With a narrow range of steps, that can be several steps ahead.
+- A list is refused unless allowed steps can lead from the room's temperature to each one in turn.
+- A listed temperature is read as `--room` is, so `+0100` is 100. If `--include` is given twice, the
+  last list counts, as with any option.
+- A list is one of the record's settings, written last, as in `--max-rise 0.2 --include 540,560`. A
+  record without one refuses `--include`. Between runs it can be added or changed by hand.
+- A corrected temperature may pass a listed one, or leave it out of reach. The record is still
+  accepted, and the proposals go on to each listed temperature that allowed steps can reach.
 - The first magnetization can't be zero, or shorter than about 2.2e-308, where a float starts to lose
   digits. A reading whose length or remaining fraction is too large for a float is refused too.
 - A remaining fraction may be above 1, and is reported so.
