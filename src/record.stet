@@ -36,7 +36,14 @@ pub fn replay(contents: [u8]) -> Session? fails BadLine {
 
 fn read_settings(number: Int, line: Str) -> Lab {
   words = line.words().list()
-  if words.first() == "settings" and Lab.from_options(words[1..]) is some(lab) { return lab }
+  if words.first() == "settings" {
+    found = Lab.from_options(words[1..]) catch bad {
+      fail BadLine { number, reason: bad.message().unquoted() }
+    }
+
+    if found is some(lab) { return lab }
+  }
+
   fail BadLine {
     number,
     reason: "expected five valid settings, as in: settings {Lab {}.as_options()}",

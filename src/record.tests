@@ -21,6 +21,20 @@ test "any settings read back as they were written" (lab: Lab) {
   expect replay(settings_line(lab))?.lab == lab
 }
 
+const listing = settings.replace("\n", " --include 100,130\n")
+
+expect settings_line(Lab { include: [100, 130] }) == listing
+expect replay(listing)?.lab == Lab { include: [100, 130] }
+
+test "a list in the settings has to be one that the lab can use" {
+  (list, reason) = each(
+    ("100,100", "--include repeats 100 °C"),
+    ("100,105", "--include has 105 °C, which steps of 10 to 50 °C can't reach from 100 °C"),
+  )
+
+  expect verdict(listing.replace("100,130", list) + readings) == "1: {reason}"
+}
+
 test "a record with nothing but blank lines is empty" {
   expect replay(each("", "\n", " \r\n\u{a0}\n", "\u{feff}")) is none
 }
@@ -61,6 +75,10 @@ test "the first line has to be five valid settings, in order" {
     settings.replace("--min-step 10", "--min-step 51"),
     settings.replace("0.2", "20"),
     settings.replace("0.2", "0.1234567"),
+    settings.replace("0.2", "0.2 --include"),
+    settings.replace("0.2", "0.2 --include 100, 130"),
+    settings.replace("0.2", "0.2 --include 100 --include 130"),
+    settings.replace("--room", "--include 100 --room"),
   )
 
   expect verdict("\n" + line + readings)
