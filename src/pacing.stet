@@ -1,5 +1,5 @@
 // Chooses how far to heat next.
-import ./lab { Celsius, Degrees, Lab }
+import ./lab { Celsius, Degrees, Lab, can_climb }
 
 // Each step aims to move the magnetization by this fraction of its first length.
 const target_change = 0.05
@@ -63,13 +63,38 @@ proof fn rounding_keeps_order(lab: Lab, low: F64, high: F64) {
     <= high.round().to_int_clamped(lab.min_step, lab.max_step)
 }
 
-// Returns the temperature one step up, cut short at the oven's maximum. Returns none if not even
-// the smallest step fits.
+// Returns the temperature one step up, cut short at the oven's maximum, or changed so that the
+// listed temperatures can still be landed on. Returns none if not even the smallest step fits.
 pub fn next_temperature(lab: Lab, last: Celsius, step: Degrees) -> Celsius? {
   claim (result is none) == (last + lab.min_step > lab.oven_max)
   claim if result is some(next) { next == min(last + step, lab.oven_max) }
 
   headroom = lab.oven_max - last
   if headroom < lab.min_step { return none }
+  if next_listed(lab, last) is some(listed) { return last + step_toward(lab, listed - last, step) }
   last + min(step, headroom)
+}
+
+// Returns the lowest listed temperature that steps can reach from `last`. That's the next one up,
+// unless a correction to the record has put it out of reach.
+fn next_listed(lab: Lab, last: Celsius) -> Celsius? {
+  // Each can be reached from the one before, so those that are out of reach all come first.
+  at = lab.include.partition_point(
+    listed => not can_climb(lab.min_step, lab.max_step, last, listed)
+  )
+  lab.include.get(at)
+}
+
+// Returns the longest step up to `usual` after which the rest of the gap can still be closed
+// exactly. If there's none, returns the shortest longer one.
+fn step_toward(lab: Lab, gap: Degrees, usual: Degrees) -> Degrees {
+  if usual >= gap { return gap }
+
+  // The rest takes at least this many steps, and each needs room for the smallest.
+  later_steps = (gap - usual).ceil_div(lab.max_step)
+  longest = gap - later_steps * lab.min_step
+  if longest >= lab.min_step { return min(usual, longest) }
+
+  // There's no room for so many, so this step has to be long enough to do with one fewer.
+  gap - (later_steps - 1) * lab.max_step
 }

@@ -27,3 +27,43 @@ expect next_temperature(Lab {}, 600, 50) == 650
 expect next_temperature(Lab {}, each(650, 670, 690), 50) == 700
 expect next_temperature(Lab {}, each(691, 700), 50) is none
 expect next_temperature(Lab { oven_max: Int.max_value() }, 20, Int.max_value()) == Int.max_value()
+
+const listing = Lab { include: [100, 130, 700] }
+
+test "a step that would pass a listed temperature lands on it, and others are left alone" {
+  expect next_temperature(listing, each(50, 70, 90), 50) == 100
+  expect next_temperature(listing, 20, 50) == 70
+  expect next_temperature(listing, 70, 20) == 90
+  expect next_temperature(listing, 130, 37) == 167
+}
+
+test "a step leaves room for the smallest step below a listed temperature" {
+  expect next_temperature(listing, 50, each(41, 45, 49)) == 90
+  expect next_temperature(listing, 80, each(11, 19)) == 90
+  expect next_temperature(listing, 645, 50) == 690
+}
+
+test "a step is only lengthened if no shorter one would do" {
+  expect next_temperature(listing, 81, each(10, 18)) == 100
+  expect next_temperature(listing, 89, 10) == 100
+}
+
+test "with a narrow range of steps, a landing is planned several steps ahead" {
+  expect next_temperature(Lab { min_step: 45, include: [160] }, 20, 50) == 70
+  expect next_temperature(Lab { min_step: 45, include: [157] }, 20, 50) == 67
+  expect next_temperature(Lab { min_step: 45, include: [168] }, 20, 45) == 68
+  expect next_temperature(Lab { min_step: 50, include: [220] }, 20, 50) == 70
+}
+
+test "a listed temperature that's out of reach is passed over for the next" {
+  expect next_temperature(listing, each(91, 99, 101), 50) == 130
+  expect next_temperature(listing, 125, 50) == 175
+  expect next_temperature(listing, 695, 50) is none
+}
+
+test "a listed temperature can be as high as an Int goes" {
+  top = Int.max_value()
+  lab = Lab { oven_max: top, max_step: top, include: [top] }
+  expect next_temperature(lab, 20, top) == top
+  expect next_temperature(lab, 20, top - 21) == top - 10
+}

@@ -22,7 +22,8 @@ test "steps shrink while the magnetization falls, and grow when it levels off" {
   expect specimen.advice == :heat_to(230)
 }
 
-test "a magnetization that holds gets the largest step, in any lab" (lab: Lab, x: i16, y: i16) {
+test "a magnetization that holds gets the largest step, in any lab" (drawn: Lab, x: i16, y: i16) {
+  lab = Lab { ..drawn, include: [] }
   line = "{x} {y} 1 100"
   var specimen = after([line], lab)
   for _ in 0..3 {
@@ -102,4 +103,22 @@ test "a step that the lab doesn't allow is refused" {
 
   var specimen = after(["1 0 0 1", "1 0 0 1"], Lab { oven_max })
   expect specimen.record(temperature, Reading.parse("1 0 0 1")) fails Refusal.bad_step
+}
+
+test "flat or steep, a specimen lands on every listed temperature, by steps that the lab allows" {
+  (min_step, spread) = (each(1..=5), each(0..=3))
+  (first, gap) = (each(1..=16), each(1..=16))
+  plain = Lab { room: 0, oven_max: first + gap, min_step: 1, max_step: min_step + spread }
+  if min_step > plain.oven_max { return }
+  lab = Lab { ..plain, min_step }.including([first, first + gap]) catch :out_of_reach(..) { return }
+
+  for swing in [0, 1, 10] {
+    var specimen = after(["20 0 0 1"], lab)
+    while specimen.advice is :heat_to(next) {
+      expect min_step <= next - specimen.latest().temperature <= lab.max_step
+      specimen.record(next, Reading.parse("{20 - swing * (specimen.steps.size % 2)} 0 0 1"))
+    }
+
+    expect lab.include.all(listed => specimen.steps.any(step => step.temperature == listed))
+  }
 }
