@@ -135,6 +135,106 @@ test "done or the end of the input finishes the session" with scenarios {
   })
 }
 
+const flat = "6 0 8 100\n"
+
+test "the steps include the listed temperatures, and the opening says so" with scenarios {
+  stdout = """
+    Steps are 10 to 50 °C, up to 700 °C. Susceptibility may rise by at most 20%.
+    Steps include 100, 130 °C.
+    Type each reading as x y z susceptibility, or type done to finish.
+    Measure at room temperature, 20 °C.
+    20 °C: remaining 1.0000, susceptibility 100
+    Heat to 70 °C, cool, and measure.
+    70 °C: remaining 1.0000, susceptibility 100
+    Heat to 100 °C, cool, and measure.
+    100 °C: remaining 1.0000, susceptibility 100
+    Heat to 130 °C, cool, and measure.
+    130 °C: remaining 1.0000, susceptibility 100
+    Heat to 180 °C, cool, and measure.
+    Finished by the technician.
+
+    """
+  with_tool(() => {
+    expect run_command("--include 100,130", flat.repeat(4)) == CommandResult { stdout }
+    expect run_command("--help").stdout.contains("--include LIST")
+  })
+}
+
+test "the step after a shortened one goes by the degrees that were really heated" with scenarios {
+  with_tool(() => {
+    input = flat + "5.76 0 7.68 100\n"
+    expect run_command("--include 40", input).stdout.lines()[1] == "Steps include 40 °C."
+    expect replies("--include 40", input)[2..5] == [
+      "Heat to 40 °C, cool, and measure.",
+      "40 °C: remaining 0.9600, susceptibility 100",
+      "Heat to 65 °C, cool, and measure.",
+    ]
+  })
+}
+
+fn proposals(arguments: Str, input: Str) -> List<Int> {
+  replies(arguments, input).filter_map(line => line.strip_prefix("Heat to ")?.cut(' ').0.to_int())
+}
+
+test "away from the listed temperatures, steps are chosen as usual" with scenarios {
+  with_tool(() => {
+    falling = flat + "5.9 0 7.9 101\n5.3 0 7.1 104\n5 0 6.6 105\n"
+    expect proposals(each("", "--include 120,200"), falling) == [70, 120, 145, 166]
+    expect proposals("--include 100", flat + "3 0 4 100\n".repeat(3)) == [70, 80, 100, 150]
+  })
+}
+
+test "no step is below the smallest, to land on a listed temperature" with scenarios {
+  with_tool(() => {
+    expect proposals("--include 75", flat.repeat(3)) == [65, 75, 125]
+    expect proposals("--include 85", flat + "3 0 4 100\n") == [70, 85]
+  })
+}
+
+test "the oven's maximum can be listed" with scenarios {
+  with_tool(() => {
+    arguments = "--oven-max 150 --include 100,150"
+    expect proposals(arguments, flat.repeat(4)) == [70, 100, 150]
+    expect replies(arguments, flat.repeat(4)).last()
+      == "Finished: another step would pass the oven's maximum of 150 °C."
+    expect proposals("--oven-max 125 --include 125", flat.repeat(4)) == [70, 115, 125]
+  })
+}
+
+test "a stop comes before any listed temperature that's left" with scenarios {
+  with_tool(() => {
+    expect replies("--include 100,130", readings_of("100 100 131"))[4..] == [
+      "Heat to 100 °C, cool, and measure.",
+      "100 °C: remaining 1.0000, susceptibility 131",
+      "STOP: new magnetic minerals are forming. Don't heat this specimen again.",
+      "Susceptibility rose from 100 at 20 °C to 131 at 100 °C.",
+      "That rise is more than 20% of the room-temperature value, 100.",
+    ]
+  })
+}
+
+test "a list that can't be used is a bad option, and makes no record" with scenarios {
+  unreadable = "has to be whole temperatures with only commas between them, such as 540,560,580"
+  (arguments, reason) = each(
+    ("--include 130,100", "has to be in rising order, but 100 °C follows 130 °C"),
+    ("--include 100,100", "repeats 100 °C"),
+    ("--include 20", "has 20 °C, which isn't above the room's 20 °C"),
+    ("--include -5", "has -5 °C, which isn't above the room's 20 °C"),
+    ("--include 701", "has 701 °C, which is above the oven's maximum of 700 °C"),
+    ("--include 100.5", unreadable),
+    ("--include 100,", unreadable),
+    ("--include ''", "needs at least one temperature"),
+    ("--oven-max 600 --include 580,680", "has 680 °C, which is above the oven's maximum of 600 °C"),
+    ("--include 100,105", "has 105 °C, which steps of 10 to 50 °C can't reach from 100 °C"),
+  )
+
+  with_tool(() => {
+    expect run_command(arguments + each("", " --record a.txt"), flat)
+      == CommandResult { exit_code: 2, stderr: "advisor: --include {reason} (see --help)\n" }
+    expect read_file("a.txt") is none
+  })
+}
+
 // Types the input at a terminal that has no editor, with the output piped.
 fn run_typed(arguments: Str, input: [u8]) -> CommandResult {
   app = start_command("TERM=dumb {arguments}", has_piped_output: true, has_terminal: true)
@@ -650,6 +750,28 @@ test "options only have to work together for a new record" with scenarios {
     expect complaint("--min-step 60") == "advisor: --min-step is above --max-step (see --help)"
     _ = recorded("", "--min-step 60 --max-step 100")
     expect recorded("6 0 8 100\n", "--min-step 60").ends_with(paused(120))
+  })
+}
+
+test "a record keeps its list, which an option can repeat but not change" with scenarios {
+  with_tool(() => {
+    _ = recorded(flat, "--include 100,130")
+    expect read_file("a.txt") == settings_line.replace("\n", " --include 100,130\n") + "20 {flat}"
+    stdout = recorded(flat, each("", "--include 100,130"))
+    expect stdout.lines()[1] == "Steps include 100, 130 °C." and stdout.ends_with(paused(100))
+    expect complaint("--include 100")
+      == "advisor: a.txt: --include is 100,130 in the record, but 100 was given."
+  })
+}
+
+test "a list can only be added to a record by hand, and counts from there on" with scenarios {
+  with_tool(() => {
+    write_file("a.txt", two_readings)
+    expect complaint("--include 100")
+      == "advisor: a.txt: --include is not set in the record, but 100 was given."
+
+    write_file("a.txt", two_readings.replace("0.2\n", "0.2 --include 50,75,100\n"))
+    expect recorded("").ends_with(paused(100))
   })
 }
 

@@ -1,6 +1,6 @@
 // The command line. A setting that's left out is none here, since it may come from a record.
 import cli
-import ./lab { Celsius, Degrees, Fraction, Lab, fraction_text }
+import ./lab { Celsius, Degrees, Fraction, Lab, fraction_text, read_list }
 
 // Proposes each temperature for the thermal demagnetization of one specimen.
 pub data Options {
@@ -10,6 +10,8 @@ pub data Options {
   max_step: Degrees?,  // the largest step (50 by default)
   // the allowed rise in susceptibility, as a fraction of the first (0.200000 by default)
   max_rise: Fraction?,
+  // temperatures that the steps must include, in whole °C and rising order, such as 540,560,580
+  include: Text?,
   record: cli.File?,  // keep the specimen's record in this file, and resume from it
 }
 
@@ -19,6 +21,7 @@ pub Options is cli.Cli {
   min_step as "--min-step DEGREES",
   max_step as "--max-step DEGREES",
   max_rise as "--max-rise FRACTION",
+  include as "--include LIST",
   record as "--record FILE"
 }
 
@@ -37,7 +40,9 @@ pub fn Options.lab(self) -> Lab fails cli.Error {
     fail cli.invalid("advisor", "there's no room for a step between --room and --oven-max")
   }
 
-  Lab { room, oven_max, min_step, max_step, max_rise: @max_rise else usual.max_rise }
+  lab = Lab { room, oven_max, min_step, max_step, max_rise: @max_rise else usual.max_rise }
+  list = @include else return lab
+  lab.including(read_list(list)) catch bad { fail cli.invalid("advisor", bad.message()) }
 }
 
 pub spec fn Options.agrees_with(self, lab: Lab) -> Bool {
@@ -46,6 +51,7 @@ pub spec fn Options.agrees_with(self, lab: Lab) -> Bool {
     and (@min_step is none or @min_step == lab.min_step)
     and (@max_step is none or @max_step == lab.max_step)
     and (@max_rise is none or @max_rise == lab.max_rise)
+    and (@include is not some(list) or (read_list(list) returns listed and listed == lab.include))
 }
 
 // Describes the first option that differs from a record's setting, if any does.
@@ -70,6 +76,14 @@ pub fn Options.disagreement(self, recorded: Lab) -> Text? {
 
   if @max_rise is some(given) and given != recorded.max_rise {
     return difference("--max-rise", fraction_text(given), fraction_text(recorded.max_rise))
+  }
+
+  if @include is some(list) {
+    given = read_list(list) catch bad { return bad.message().unquoted() }
+    if given != recorded.include {
+      listed = if recorded.include.is_empty() { "not set" } else { recorded.listed(",") }
+      return difference("--include", list, listed)
+    }
   }
 
   none

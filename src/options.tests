@@ -6,6 +6,7 @@ const blank = Options {
   min_step: none,
   max_step: none,
   max_rise: none,
+  include: none,
   record: none,
 }
 
@@ -26,4 +27,16 @@ test "any other value disagrees, even the default" {
   )
 
   expect options.disagreement(recorded) == "{message} was given"
+}
+
+test "a list agrees with a record only if it has the same temperatures" {
+  listing = Lab { ..recorded, include: [100, 800] }
+  expect blank.disagreement(listing) is none
+  expect Options { ..blank, include: each("100,800", "+100,0800") }.disagreement(listing) is none
+  expect Options { ..blank, include: "100" }.disagreement(listing)
+    == "--include is 100,800 in the record, but 100 was given"
+  expect Options { ..blank, include: "100" }.disagreement(recorded)
+    == "--include is not set in the record, but 100 was given"
+  expect Options { ..blank, include: "" }.disagreement(recorded)
+    == "--include needs at least one temperature"
 }

@@ -35,8 +35,9 @@ pub fn Session.new(lab: Lab) -> Session {
 
 pub fn Session.opening(self, can_pause: Bool = false) -> Text {
   ending = if can_pause { "pause to go on later, or done" } else { "or type done" }
+  included = if @lab.include.is_empty() { "" } else { "\nSteps include {@lab.listed(", ")} °C." }
   """
-    Steps are {@lab.min_step} to {@lab.max_step} °C, up to {@lab.oven_max} °C. Susceptibility may rise by at most {allowed_rise(@lab)}.
+    Steps are {@lab.min_step} to {@lab.max_step} °C, up to {@lab.oven_max} °C. Susceptibility may rise by at most {allowed_rise(@lab)}.{included}
     Type each reading as x y z susceptibility, {ending} to finish.
     {@progress()}
     """
