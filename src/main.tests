@@ -344,7 +344,17 @@ type Millions = Int where -3 <= it <= 900
 type Exponent = Int where -300 <= it <= 300
 type Shift = Int where -12 <= it <= 12
 
-data DrawnLab { room: Span, least: Span, spread: Span, headroom: Span, millionths: Millionths }
+data DrawnLab {
+  room: Span,
+  least: Span,
+  spread: Span,
+  headroom: Span,
+  millionths: Millionths,
+  gaps: List<Gap>?,
+}
+
+// From one listed temperature to the next, there are so many smallest steps and a few degrees more.
+data Gap { steps: Few, extra: Span }
 data Heating { movement: Movement, trend: Trend, follows: Stray? }
 type Stray = slip(Slip) | blank(Blank)
 type Movement = holds | drifts(Shift, Shift, Shift) | collapses
@@ -353,13 +363,23 @@ type Ending = end_of_input | done | rises_too_far
 
 fn settings_of(drawn: DrawnLab) -> Settings {
   min_step = drawn.least + 1
-  Settings {
+  var settings = Settings {
     room: drawn.room,
     oven_max: drawn.room + min_step + 13 * drawn.headroom,
     min_step,
     max_step: min_step + drawn.spread,
     millionths: drawn.millionths,
   }
+
+  for gap in drawn.gaps else [] {
+    degrees = gap.steps * min_step + gap.extra
+    listed = (settings.include.last() else settings.room) + degrees
+    if degrees > 0 and listed <= settings.oven_max and model.adds_up(settings, degrees) {
+      settings.include.push(listed)
+    }
+  }
+
+  settings
 }
 
 // The components stay odd and from -89 to 99, and the first squared length has no square factor.
@@ -423,8 +443,10 @@ fn typed(line: Line, exponent: Int) -> Text {
 }
 
 fn options(settings: Settings) -> Text {
+  list = settings.include.map(listed => "{listed}").join(",")
+  include = if list.is_empty() { "" } else { " --include {list}" }
   "--room {settings.room} --oven-max {settings.oven_max} --min-step {settings.min_step} "
-    + "--max-step {settings.max_step} --max-rise {settings.millionths}e-6"
+    + "--max-step {settings.max_step} --max-rise {settings.millionths}e-6{include}"
 }
 
 fn expect_plain_advice(settings: Settings, exponent: Int, source: Source, lines: [Line]) {

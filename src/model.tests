@@ -1,7 +1,15 @@
 // A plain advisor, written from SPEC.md and NOTES.md in whole numbers. It shares no code with the
 // program, so that a slip there isn't made here too.
 
-pub data Settings { room: Int, oven_max: Int, min_step: Int, max_step: Int, millionths: Int }
+pub data Settings {
+  room: Int,
+  oven_max: Int,
+  min_step: Int,
+  max_step: Int,
+  millionths: Int,
+  include: List<Int> = [],
+}
+
 pub data Measured { x: Int, y: Int, z: Int, susceptibility: Int }
 pub type Line = measured(Measured) | slip(Slip) | blank(Blank) | pause | done
 pub type Source = terminal | pipe
@@ -55,6 +63,30 @@ fn step(settings: Settings, rows: [Row]) -> Int {
   degrees
 }
 
+// Returns true if no steps, or some that the lab allows, add up to this many degrees.
+pub fn adds_up(settings: Settings, degrees: Int) -> Bool {
+  var count = 0
+  while count * settings.max_step < degrees { count += 1 }
+  count * settings.min_step <= degrees
+}
+
+// Tries the usual step, each shorter one and then each longer one, until one loses none of the
+// listed temperatures that are still within reach.
+fn step_for_the_list(settings: Settings, temperature: Int, usual: Int) -> Int {
+  gaps = settings.include
+    .map(listed => listed - temperature)
+    .filter(gap => gap > 0 and adds_up(settings, gap))
+  for degrees in reverse settings.min_step..=usual {
+    if gaps.all(gap => adds_up(settings, gap - degrees)) { return degrees }
+  }
+
+  for degrees in usual..=settings.max_step {
+    if gaps.all(gap => adds_up(settings, gap - degrees)) { return degrees }
+  }
+
+  panic("some step leads to them")
+}
+
 // If the latest susceptibility is too far above any earlier one, returns the first of the lowest
 // rows.
 fn risen_from(settings: Settings, rows: [Row]) -> Row? {
@@ -95,7 +127,8 @@ fn advise(settings: Settings, rows: [Row], edit printed: List<Text>) -> Int? {
     return none
   }
 
-  next = min(temperature + step(settings, rows), settings.oven_max)
+  usual = min(step(settings, rows), settings.oven_max - temperature)
+  next = temperature + step_for_the_list(settings, temperature, usual)
   printed.push("Heat to {next} °C, cool, and measure.")
   next
 }
@@ -123,6 +156,10 @@ pub fn run(
       "Type each reading as x y z susceptibility, or type done to finish."
     },
   ]
+
+  if not settings.include.is_empty() {
+    printed.insert(1, "Steps include {settings.include.map(listed => "{listed}").join(", ")} °C.")
+  }
 
   for row in record.rows { printed.push(summary(record.rows, row)) }
   if record.is_done {
