@@ -28,6 +28,7 @@ pub Options is cli.Cli {
 // Returns the settings for a new specimen.
 pub fn Options.lab(self) -> Lab fails cli.Error {
   claim if succeeds { @agrees_with(result) }
+  claim if succeeds and @include is none { result.include.is_empty() }
 
   usual = Lab {}
   (room, oven_max) = (@room else usual.room, @oven_max else usual.oven_max)

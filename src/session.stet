@@ -1,7 +1,9 @@
 // The conversation about one specimen. It takes typed lines and returns the text to print.
-import ./lab { Celsius, Lab }
+import ./lab { Celsius, Lab, the_room_leads_to_each }
 import ./reading { Reading }
-import ./specimen { Refusal, Specimen, Step, is_allowed, is_usable, shows_alteration }
+import ./specimen {
+  Refusal, Specimen, Step, is_allowed, is_measured, is_on_course, is_usable, shows_alteration,
+}
 
 pub type Session { pub readonly lab: Lab, specimen: Specimen? = none, is_done: Bool = false }
   claim if @specimen is some(specimen) { specimen.lab == @lab }
@@ -27,8 +29,30 @@ spec fn Session.can_be_at(self, temperature: Int) -> Bool {
   is_allowed(@lab, steps[steps.size - 1].temperature, temperature)
 }
 
+// A new session is on course, and `answer` keeps it so. Only a corrected record can take it off.
+pub proof fn no_listed_temperature_is_missed(session: Session, listed: Celsius) {
+  require is_on_course(session.lab, session.steps()), session.lab.include.has(listed)
+
+  // Until it has had its reading, nothing above it is proposed, and no heating has passed it.
+  spec steps = session.steps()
+  claim if session.awaited() is some(next) and listed < next { is_measured(steps, listed) }
+  claim if steps.size > 0 and listed <= steps[steps.size - 1].temperature {
+    is_measured(steps, listed)
+  }
+
+  // Only the technician or alteration can end the session before then.
+  claim if session.awaited() is none {
+    is_measured(steps, listed)
+      or session.is_done
+      or shows_alteration(session.lab, steps, steps.size - 1)
+  }
+
+  the_room_leads_to_each(session.lab)
+}
+
 pub fn Session.new(lab: Lab) -> Session {
   claim result.lab == lab and result.steps().size == 0 and result.awaited() == lab.room
+  claim is_on_course(lab, result.steps())
 
   Session { lab }
 }
@@ -80,6 +104,7 @@ pub fn Session.answer(edit self, line: Str) -> Text fails Refused {
   // Every valid line is accepted, and no other.
   claim succeeds == (old self).accepts(line)
   claim @lab == old @lab
+  claim if is_on_course(old @lab, (old self).steps()) { is_on_course(@lab, @steps()) }
 
   // "done" ends the session, and no other line counts as the technician's word.
   claim if succeeds { @is_done == says_done(line) }

@@ -1,5 +1,5 @@
 // One specimen's steps so far, and what to do with it next.
-import ./lab { Celsius, Degrees, Lab }
+import ./lab { Celsius, Degrees, Lab, the_room_leads_to_each }
 import ./pacing
 import ./reading { Reading }
 import ./susceptibility { rose_beyond }
@@ -34,9 +34,13 @@ pub type Specimen {
     is_allowed(@lab, @steps[at - 1].temperature, @steps[at].temperature)
   }
 
-  // The step is the one that the pacing chose, unless the oven's maximum cuts it short.
+  // The step is the one that the pacing chose, unless the oven's maximum cuts it short or it would
+  // lose a listed temperature.
   claim if @advice is :heat_to(next) {
-    next == min(@steps[@steps.size - 1].temperature + paced_step(@lab, @steps), @lab.oven_max)
+    last = @steps[@steps.size - 1].temperature
+    usual = min(last + paced_step(@lab, @steps), @lab.oven_max)
+    pacing.is_best(@lab, last, usual, next)
+      and if pacing.loses_none(@lab, last, usual) { next == usual }
   }
 
   // It's called altered exactly when the latest step shows that, and no step follows such a one.
@@ -99,6 +103,19 @@ spec fn is_lowest(steps: [Step], at: Int) -> Bool {
     and every earlier in 0..at { low < steps[earlier].reading.susceptibility.units }
 }
 
+pub spec fn is_measured(steps: [Step], temperature: Int) -> Bool {
+  any step in steps { step.temperature == temperature }
+}
+
+// Each listed temperature has had its reading, or steps that the lab allows can still land on it.
+pub spec fn is_on_course(lab: Lab, steps: [Step]) -> Bool {
+  if steps.size == 0 { return true }
+  last = steps[steps.size - 1].temperature
+  every listed in lab.include {
+    is_measured(steps, listed) or (last < listed and lab.leads(last, listed))
+  }
+}
+
 // A reading can follow these steps if there's a remaining fraction to report for it.
 pub spec fn is_usable(steps: [Step], reading: Reading) -> Bool {
   first = if steps.size == 0 { reading } else { steps[0].reading }
@@ -123,12 +140,13 @@ pub proof fn advice_follows_from_steps(a: Specimen, b: Specimen) {
   claim identical(a.advice, b.advice)
 }
 
-// Starts from the room-temperature reading. No rate is known yet, so it proposes the largest step.
+// Starts from the room-temperature reading. No rate is known yet, so the usual step is the largest.
 pub fn Specimen.new(lab: Lab, reading: Reading) -> Specimen {
   claim succeeds == is_usable([], reading)
   claim if succeeds { result.lab == lab and result.steps.size == 1 }
   claim if succeeds { result.first().temperature == lab.room }
   claim if succeeds { identical(result.first().reading, reading) }
+  claim if succeeds { is_on_course(lab, result.steps) } by { the_room_leads_to_each(lab) }
 
   if reading.magnetization.length() == 0.0 { fail Refusal.unmagnetized }
 
@@ -162,6 +180,11 @@ pub fn Specimen.record(edit self, temperature: Int, reading: Reading) {
 
   claim if succeeds { @latest().temperature == temperature }
   claim if succeeds { identical(@latest().reading, reading) }
+
+  // Following the proposal keeps a specimen on course.
+  claim if old @advice is :heat_to(next) and next == temperature {
+    if is_on_course(old @lab, old @steps) { is_on_course(@lab, @steps) }
+  }
 
   if @advice is not :heat_to(_) { fail Refusal.stopped }
   if not can_follow(@lab, @latest().temperature, temperature) { fail Refusal.bad_step }
