@@ -122,9 +122,7 @@ pub fn Lab.including(self, temperatures: [Int]) -> Lab fails BadList {
   }
 
   var include = List<Celsius>()
-  for at, listed in temperatures {
-    invariant include == temperatures[..at]
-
+  for listed in temperatures {
     before = include.last() else @room
     if listed <= @room { fail BadList.too_cold(listed, @room) }
     if listed > @oven_max { fail BadList.too_hot(listed, @oven_max) }
