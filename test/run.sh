@@ -38,6 +38,12 @@ yes '1 2 3 100' | "$PROGRAM" --room 0 --min-step 1 --max-step 1 --oven-max 20000
 test "$(grep -c '^Heat to' out)" = 200000
 tail -n 1 out | grep -qF "the oven's maximum of 200000"
 
+# A list that's nearly as long as an argument can be. Steps of 3 alone would miss most of it.
+yes '1 2 3 100' | "$PROGRAM" --min-step 2 --max-step 3 --oven-max 150000 \
+  --include "$(seq -s , 30 10 150000)" > out
+test "$(grep -c '0 °C: remaining' out)" = 14999
+tail -n 1 out | grep -qF "the oven's maximum of 150000"
+
 # Input that can't be read is an error, and not the end of the session.
 code=0
 "$PROGRAM" < . > out 2> err || code=$?
