@@ -17,7 +17,8 @@
 5. The remaining fraction at each step is the length of that step's magnetization over the length
    of the first.
 6. A line that the console refuses changes nothing.
-7. Steps are small where the magnetization is falling fast, and larger where it's flat.
+7. Steps are small where the magnetization is falling fast, and larger where it's flat, as far as
+   rules 2 and 15 leave a choice.
 8. Until the session ends, every valid reading is accepted, however weak the rock.
 9. The reason given for a stop is true: it names a rise that happened, and the lab's own limit.
 10. From a file or a pipe, no reading is recorded and no temperature is proposed after a refused

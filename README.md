@@ -33,6 +33,7 @@ units as long as they stay the same. Numbers such as `2.4e-6` are fine.
 | `--oven-max` | 700 | the oven's maximum |
 | `--min-step`, `--max-step` | 10, 50 | the smallest and largest step |
 | `--max-rise` | 0.2 | the allowed rise in susceptibility, as a fraction (0 to 1) of the first |
+| `--include` | | temperatures that the steps must include, such as `540,560,580` |
 | `--record` | | a file that keeps the specimen's record, so that it can be resumed |
 
 Each step aims to change the magnetization by 5% of its first length, going by the last step's rate.
@@ -48,12 +49,27 @@ first refused line ends the run, with `advisor: line N: REASON.` on standard err
 1, blank ones included. The exit code is 0 however the specimen ends or pauses, and 2 for a bad
 option, unreadable input, a refused line in a pipe or a file, or a failure of the record.
 
+## Naming temperatures
+With `--include 540,560,580`, the specimen gets a heating at each of those temperatures, unless it's
+stopped or finished first. They're whole °C in rising order, with commas and no spaces between them,
+above the room's temperature and no more than the oven's maximum. The opening repeats them, as in
+`Steps include 540, 560, 580 °C.`
+
+A step that would pass one is cut short to land on it, and the next goes by the degrees that were
+really heated. Every step still lies between the smallest and the largest, so:
+- A step may be changed to leave room. With `--include 75`, the first heating is to 65 °C, since 70
+  would leave a step of 5. A step is only lengthened if no shorter one would do, as from 70 to 85 °C
+  in place of 80.
+- A list that such steps can't follow is a bad option. For `100,105`, give `--min-step 5` too.
+
 ## Keeping a record
 With `--record FILE`, the settings and each accepted reading are saved before the reply is printed:
 
     settings --room 20 --oven-max 700 --min-step 10 --max-step 50 --max-rise 0.2
     20 6 0 8 100
     70 5.9 0 7.9 101
+
+An `--include` list is one of the settings, and goes at the end of their line.
 
 Type `pause`, or end the input, to go on later. `done` finishes the specimen for good. To resume, run
 it with the same `--record`: it lists the readings so far, and then the last one's advice. The
@@ -65,9 +81,10 @@ The readings before it are saved already, and would be taken again for later tem
 kill or a failed save, resume with no input first, to see which reading is next.
 
 Between runs you can correct the record by hand. Each reading counts at the temperature on its line,
-and the advice is worked out afresh. Blank lines and extra white space are allowed. The record is
-refused, with `advisor: FILE: line N: REASON.`, at the first of these:
-- a first line that isn't five valid settings, in the order above
+and the advice is worked out afresh. If that puts a listed temperature out of reach, it's passed over
+for the next. Blank lines and extra white space are allowed. The record is refused, with
+`advisor: FILE: line N: REASON.`, at the first of these:
+- a first line that isn't five valid settings, in the order above, and perhaps a usable `--include`
 - a line that's neither `done` nor a whole temperature and a reading that the console would accept
 - a first temperature that isn't the room's, or a later one that isn't a step that the lab allows
 - a line after `done`, a stop or the oven's maximum
@@ -97,9 +114,18 @@ For any settings and any typed lines:
   line changes nothing.
 - Once a line from a file or a pipe is refused, no other line is read, no more replies are printed,
   and the exit code is 2.
-- The first heating is the largest step, and so is one that follows a measured change of zero. Only
-  the oven's maximum cuts a step short.
+- The usual first heating is the largest step, and so is one that follows a measured change of zero.
+  Only the oven's maximum or a listed temperature changes the usual step.
 - The program's own arithmetic and indexes can't crash it, apart from the run-time checks below.
+
+With `--include`:
+- A specimen that follows the proposals gets none above a listed temperature until it has been
+  measured at it. The oven's maximum can't finish it before then.
+- The usual step is kept unless it would pass a listed temperature that's within reach, or put one
+  out of reach. It then becomes the longest shorter step that does neither, or else the shortest
+  longer one. This holds after a correction too.
+- The numbers of a list are accepted exactly when allowed steps lead from the room's temperature to
+  each in turn, within the oven's maximum. Reading them from the text is only tested.
 
 With a record:
 - A line only gets its reply once it has been written to the record and synced. A refused line isn't
@@ -114,9 +140,11 @@ With a record:
 
 With a `--max-step` of up to 10,000, and a measured change of up to 1e30 times the first length (a
 difference above 1.8e308 overflows a float, and gets the smallest step):
-- Each later step is the allowed one that comes nearest to a change of 5% at the last step's rate, to
-  within rounding. So a flat stretch gets the lab's largest step, and a steep one its smallest.
-- Over the same number of degrees, a larger change never gets a larger step.
+- Each later usual step is the allowed one that comes nearest to a change of 5% at the last step's
+  rate, to within rounding. So a flat stretch gets the lab's largest step, and a steep one its
+  smallest.
+- Over the same number of degrees, a larger change never gets a larger step. With a list, that's
+  for two steps from the same temperature.
 
 The proofs start from the numbers that were read and the lengths worked out from them, and stop at
 the decision. They don't cover the text that's printed about it, or a crash inside a library.
