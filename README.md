@@ -96,31 +96,43 @@ read or written, or another run has it open. So it does at the next save, with n
 if the record was edited, replaced or removed meanwhile.
 
 ## What's proved
+The proofs start from the numbers that were read and the lengths worked out from them, and stop at
+the decision. They don't cover the text that's printed about it, the text of a record, or a crash
+inside a library.
+
 For any settings and any typed lines:
 - Each proposed temperature is above the last and no more than the oven's maximum, by a whole number
   of degrees between the smallest and largest step.
 - A specimen is stopped as altered exactly when its susceptibility is more than the limit above any
-  earlier reading. The step that the stop names is the one with the lowest susceptibility, or the
-  earliest of several equal ones, and the rise from it is more than the limit.
+  earlier reading. The stop names the lowest reading, or the earliest of several equal ones.
 - The advisor stops it otherwise only when the smallest step would pass the oven's maximum.
 - A stopped specimen takes no more readings and gets no further proposal, and nor does one that the
   technician has finished.
 - Each step's remaining fraction is its length over the first one's, in floating point.
-- Until the session ends, a line is accepted exactly when it's `done`, or four readable numbers
-  within a float's limits (NOTES.md). Any first length from 1e-25 to 1e25 is within them, and after
-  that any length up to 1e25. The check that the line editor calls gives the same answer. With a
-  record, `pause` is picked out first, and a failed save ends the run.
+- Until the session ends, a line other than `pause` is accepted exactly when it's `done`, or four
+  readable numbers within a float's limits (NOTES.md). The line editor's check gives the same answer.
+- No magnetization is refused as too weak or too strong, if the first one's length is from 1e-25 to
+  1e25 and each later one's is at most 1e25.
 - An accepted reading counts as it was read, at the temperature that was asked for. A refused
   line changes nothing.
 - Once a line from a file or a pipe is refused, no other line is read, no more replies are printed,
-  and the exit code is 2.
-- The usual first heating is the largest step, and so is one that follows a measured change of zero.
-  Only the oven's maximum or a listed temperature changes the usual step.
+  and the exit code is 2. This doesn't hold for lines that are pasted at a terminal (REVIEWS.md).
 - The program's own arithmetic and indexes can't crash it, apart from the run-time checks below.
 
+The *usual step* is the one that the magnetization calls for:
+- It's the step that's proposed, unless the oven's maximum or a listed temperature changes it.
+- It's the largest step for the first heating, and after a measured change of zero.
+- Otherwise it's the allowed step that comes nearest to a change of 5% at the last step's rate, to
+  within rounding. So a flat stretch gets the largest step, and a steep one the smallest.
+- All else being equal, a larger change never gets a larger step, with or without a list.
+
+The last two are proved for a `--max-step` of up to 10,000, and a measured change of up to 1e30 times
+the first length.
+
 With `--include`:
-- A specimen that follows the proposals gets none above a listed temperature until it has been
-  measured at it. The oven's maximum can't finish it before then.
+- If every heating has followed its proposal, nothing above a listed temperature is proposed until the
+  specimen has been measured there, and the oven's maximum can't finish it before then. After a
+  record is corrected or its list is edited, a listed temperature can be missed, with no warning.
 - The usual step is kept unless it would pass a listed temperature that's within reach, or put one
   out of reach. It then becomes the longest shorter step that does neither, or else the shortest
   longer one. This holds after a correction too.
@@ -128,26 +140,17 @@ With `--include`:
   each in turn, within the oven's maximum. Reading them from the text is only tested.
 
 With a record:
-- A line only gets its reply once it has been written to the record and synced. A refused line isn't
-  saved, and after a failed save nothing is read and no reply is printed.
-- A reading from the record is taken exactly when the console would take it and the lab allows its
-  temperature, and it counts at that temperature. So the rules above hold for corrected records too.
-- The same settings and the same steps always give the same proposal or stop. That the record's text
-  gives back the same settings and steps is only tested.
-- A run goes on only if each option that's given has its recorded value, and no option changes the
-  session that was read from the record. If that's stopped or finished, no input is read and nothing
-  is saved.
+- A line only gets its reply once its entry has been written to the record and synced. A refused line
+  isn't saved, and after a failed save nothing is read and no reply is printed.
+- A reading that's read back is taken exactly when the console would take it and the lab allows its
+  temperature, and it counts at that temperature, even a corrected one.
+- The same settings and the same steps always give the same proposal or stop.
+- A run goes on only if each option that's given has its recorded value, and no option changes what
+  was read back. If the specimen is read back as stopped or finished, no input is read and nothing is
+  saved.
 
-With a `--max-step` of up to 10,000, and a measured change of up to 1e30 times the first length (a
-difference above 1.8e308 overflows a float, and gets the smallest step):
-- Each later usual step is the allowed one that comes nearest to a change of 5% at the last step's
-  rate, to within rounding. So a flat stretch gets the lab's largest step, and a steep one its
-  smallest.
-- Over the same number of degrees, a larger change never gets a larger step. With a list, that's
-  for two steps from the same temperature.
-
-The proofs start from the numbers that were read and the lengths worked out from them, and stop at
-the decision. They don't cover the text that's printed about it, or a crash inside a library.
+Writing an entry's text and reading the record back are only tested. So it isn't proved that resuming
+brings back the settings, every reading and `done`, or that a bad line gets the record refused.
 
 ## What's only tested
 - Working out a length, and the difference of two magnetizations.
@@ -158,7 +161,8 @@ the decision. They don't cover the text that's printed about it, or a crash insi
   and at a dumb terminal, under generated options and in units from 1e-300 to 1e300.
 - Reading the options, and the line editor with its history. test/terminal.py tries Ctrl-C at a real
   pseudo-terminal, and needs Python 3.
-- Step sizes beyond the ranges above.
+- Step sizes beyond the ranges above. A difference above 1.8e308 overflows a float, and gets the
+  smallest step.
 - Pausing, and writing and reading the record's text. Generated sessions of several days, with
   corrected temperatures, compare each day's output and record with the plain advisor's.
 - Keeping a second run out, noticing an edit, and taking a failed save back. test/record.py tries
