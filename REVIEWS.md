@@ -57,3 +57,75 @@ Each of these could hurt a user, though it may be meant. All but the last were s
   its output. A device, a pipe or a folder as the record, and closed or full standard streams.
 - A real pseudo-terminal, with and without the editor: pasting, typing ahead, history, Ctrl-C held
   down, Ctrl-D, Ctrl-Z, a hangup in mid-line, a window two columns wide, and five idle minutes.
+
+## 2027-01-07, second review, at a66962b
+Two bugs, both in the use of the line editor, and both need unusual conditions. None was found in the
+steps, the stop or the record. The code is as it was in the review above, so that bug is still open.
+
+### Bug 1: in a paste that the terminal doesn't mark, a refused line is joined to the next and saved
+**Input.** In tmux, run `tmp/main --record a.txt` with no a.txt. Paste these lines by
+`tmux paste-buffer`, without `-p`, so that they arrive as from a terminal with no bracketed paste. The
+dash stands for a reading that's missing:
+
+    6 0 8 100
+    -
+    5.3 0 7.1 104
+
+**Right answer.** The paste is refused and nothing is saved, as NOTES.md says, and as happens with
+`-p`. At the least, no reading should be saved that's on none of the lines.
+
+**What it did.** It took the first line, joined the other two, and left no refusal on the screen:
+
+    > -5.3 0 7.1 104
+    70 °C: remaining 0.8860, susceptibility 104
+    Heat to 80 °C, cool, and measure.
+
+a.txt then holds `70 -5.3 0 7.1 104`, which is the 120 °C reading at 70 °C, with the sign of x
+reversed. So the editor doesn't always prevent the first review's harm. That review's own paste does
+stop at its bad line here, since the joined line has seven words.
+
+Such a paste also loses its tabs, though NOTES.md says that a pasted tab separates numbers. `6 0 8 100`
+with tabs for spaces becomes `608100`, and is refused.
+
+### Bug 2: Ctrl-C just as the prompt opens ends the program, and loses the session
+**Input.** At a pseudo-terminal with `TERM=xterm`, run `tmp/main` and enter `6 0 8 100`. Then send
+Ctrl-C repeatedly, with random gaps of 0 to 2 ms, as a slow connection might bunch a held key.
+
+**Right answer.** The session goes on, and still awaits 70 °C. README.md says that Ctrl-C drops the
+line, and 3d87796 was meant to keep the session whenever it's pressed.
+
+**What it did.** It printed `advisor: the question was interrupted`, and died of SIGINT. Without a
+record, every reading has to be typed again. With one, nothing that got a reply was lost.
+
+It's a race, with a window of about a millisecond:
+- The input above ended 3 of 3 runs, within 62 presses. Two presses 0.3 ms apart ended 3 of 12.
+- One press can do it. With `tmp/main > log`, 2 of 400 presses made 45 to 60 ms after Enter did. With a
+  record whose sync took 100 ms, so did 2 of 400 made 95 to 110 ms after Enter.
+- A key held at 30 presses a second never did, even on a busy machine. Nor did any with `TERM=dumb`.
+
+### For the owner to decide
+These go on from the nine above.
+
+10. **A failed save withholds a stop.** With a record at 20 °C and susceptibility 100, `touch` the file
+    during a run, and type `6 0 8 131`. The run ends with "it was edited, replaced or removed", and no
+    STOP. The next run says `Heat to 70 °C`, for a specimen that has altered. You asked for no reply
+    after a failed save, and typing the reading again does stop it.
+11. **A new record that's made through a link may not survive a power cut.** With x/link pointing to a
+    missing y/real, `--record x/link` syncs the file and the folder x, but never y, which holds the new
+    name. That was seen in the system calls. The loss itself couldn't be tried, and depends on the file
+    system.
+
+### What was tried
+- The real screen in tmux: resizing with a refused line showing, `bg` and `fg`, and Ctrl-Z under `tee`.
+- At a pseudo-terminal: marked and unmarked pastes, pasted columns and control characters, history
+  search, Esc, the keypad's Enter, signals, no `TERM`, no controlling terminal, and input from a second
+  terminal.
+- Faults put into the built program's system calls: a failed sync at each point, a failed take-back, a
+  full disk, no locks, and a sync that takes 70 s. Each left the record as README.md says.
+- Six runs racing to create one record, 150 times. A record that's linked, copied, renamed or given a
+  new mode during a run. Input a byte at a time, and output that's blocked for 75 s.
+- 3,000 runs with rises exactly at the limit or 1e-18 above it, and numbers in odd spellings, against
+  exact arithmetic. Each was resumed from its record too. All agreed.
+- Odd names for a record, and options in place of values in its settings line.
+- The same fall in six units. A step that's exactly between two degrees can go either way: 10 to 8
+  gets 83 °C, and 10e-6 to 8e-6 gets 82 °C. README.md allows for that rounding.
