@@ -1091,3 +1091,42 @@ test "each day's output and record agree with a plain advisor's, through pauses 
     }
   })
 }
+
+const typo_in_a_paste = "6 0 8 100\r5.9 0 7,9 150\r5.3 0 7.1 104"
+const thrown_away = "The input after it was thrown away."
+
+test "at a dumb terminal, a typo in a paste doesn't hide a stop" with scenarios {
+  (arguments, saved) = each(("", none), ("--record a.txt", some("{settings_line}20 {flat}")))
+  with_tool(() => {
+    app = start_command("TERM=dumb {arguments}", has_piped_output: true, has_terminal: true)
+    app.type_text(typo_in_a_paste + each("\r", ""))
+    scenarios.wait(1s)
+    expect read_file("a.txt") == saved
+    expect app.stdout().lines()[4..] == [
+      "Heat to 70 °C, cool, and measure.",
+      "Not accepted: z has to be a number, such as -1.5 or 2.4e-6.",
+      thrown_away,
+      "Type the reading for 70 °C again.",
+    ]
+
+    app.type_text("5.9 0 7.9 150\r")
+    expect app.wait_for_exit(1s) == 0
+    expect app.stdout().lines()[8..] == [
+      "70 °C: remaining 0.9860, susceptibility 150",
+      "STOP: new magnetic minerals are forming. Don't heat this specimen again.",
+      "Susceptibility rose from 100 at 20 °C to 150 at 70 °C.",
+      "That rise is more than 20% of the room-temperature value, 100.",
+    ]
+  })
+}
+
+test "good lines in a paste are all taken, and a typo by itself throws nothing away"
+    with scenarios {
+  with_tool(() => {
+    app = start_command(each("TERM=dumb", "TERM=xterm"), has_terminal: true)
+    press(app, "6 0 8 100\r5.9 0 7.9 101\r5.3 0 7.1 104\r", "Heat to 145 °C")
+    expect screen(app).contains("Heat to 70 °C") and screen(app).contains("Heat to 120 °C")
+    press(app, "5 0 6,6 105\r", "z has to be a number, such as -1.5 or 2.4e-6")
+    expect not screen(app).contains("thrown away")
+  })
+}
