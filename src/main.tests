@@ -235,21 +235,31 @@ test "a list that can't be used is a bad option, and makes no record" with scena
   })
 }
 
-// Types the input at a terminal that has no editor, with the output piped.
-fn run_typed(arguments: Str, input: [u8]) -> CommandResult {
-  app = start_command("TERM=dumb {arguments}", has_piped_output: true, has_terminal: true)
-  app.type_bytes(input)
-  app.close_input()
+// Sends these bytes at once, and leaves time for the replies.
+fn paste(app: HostProcess, bytes: [u8]) {
+  app.type_bytes(bytes)
 
   // With its output piped, the console pauses for 50 ms before each line.
-  patience = 1s + 50ms * input.count(byte => byte == '\n')
-  exit_code = app.wait_for_exit(patience) else panic("it's still running")
+  scenarios.wait(1s + 50ms * bytes.count(byte => byte is '\n' | '\r'))
+}
+
+// Sends each paste in turn to a terminal that has no editor, with the output piped.
+fn run_typed(arguments: Str, pastes: [List<u8>]) -> CommandResult {
+  app = start_command("TERM=dumb {arguments}", has_piped_output: true, has_terminal: true)
+  for bytes in pastes { paste(app, bytes) }
+  app.close_input()
+  exit_code = app.wait_for_exit(1s) else panic("it's still running")
   CommandResult { exit_code, stdout: app.stdout(), stderr: app.stderr() }
 }
 
+fn line_by_line(input: [u8]) -> List<List<u8>> {
+  input.trim_end().split('\n').map(line => concat([line, "\n"]))
+}
+
 test "at a terminal, a refused line is asked for again" with scenarios {
+  input = concat(["0 0 0 1\n2 0 0 1\n\n1 ", [0xff], " 0 1\n1 0 0 l\n1 0 0 1\n"])
   with_tool(() => {
-    outcome = run_typed("", concat(["0 0 0 1\n2 0 0 1\n\n1 ", [0xff], " 0 1\n1 0 0 l\n1 0 0 1\n"]))
+    outcome = run_typed("", line_by_line(input))
     expect outcome.exit_code == 0 and outcome.stderr == ""
     expect outcome.stdout.lines()[3..] == [
       "Not accepted: the first magnetization can't be zero, since the others are divided by it.",
@@ -326,7 +336,8 @@ test "a file whose first reading is refused gets only the opening" with scenario
 test "a typo at a dumb terminal can be typed again, though the output is piped" with scenarios {
   with_tool(() => {
     app = start_command("TERM=dumb", has_piped_output: true, has_terminal: true)
-    app.type_text("6 0 8 100\r5.9 0 7,9 101\r5.9 0 7.9 101\rdone\r")
+    paste(app, "6 0 8 100\r5.9 0 7,9 101\r")
+    app.type_text("5.9 0 7.9 101\rdone\r")
     expect app.wait_for_exit(1s) == 0
     expect app.stdout().lines()[5..] == [
       "Not accepted: z has to be a number, such as -1.5 or 2.4e-6.",
@@ -439,7 +450,16 @@ fn typed(line: Line, exponent: Int) -> Text {
     :blank(blank) => "{blank.typed}\n"
     :pause => "pause\n"
     :done => "done\n"
+    :wait => ""
   }
+}
+
+fn all_typed(lines: [Line], exponent: Int) -> Text {
+  lines.map(line => typed(line, exponent)).join("")
+}
+
+fn waiting_at_each_refusal(lines: [Line]) -> List<Line> {
+  lines.flat_map(line => if line is :slip(_) | :blank(_) { [line, Line.wait] } else { [line] })
 }
 
 fn options(settings: Settings) -> Text {
@@ -466,10 +486,11 @@ fn expect_printed(plain: Transcript, arguments: Str, exponent: Int, source: Sour
     none => CommandResult { stdout }
   }
 
-  input = lines.map(line => typed(line, exponent)).join("")
+  pastes =
+    lines.split_where(line => line is :wait).map(part => copy all_typed(part, exponent).bytes)
   match source {
-    :terminal => expect run_typed(arguments, input) == expected
-    :pipe => expect run_command(arguments, input) == expected
+    :terminal => expect run_typed(arguments, pastes) == expected
+    :pipe => expect run_command(arguments, all_typed(lines, exponent)) == expected
   }
 }
 
@@ -485,6 +506,7 @@ test "all that's printed agrees with a plain advisor, for any settings, unit and
   var lines = lines_of(settings.millionths, millions, heatings, ending)
   if first_stray is some(stray) { lines.insert(0, line_of(stray)) }
   with_tool(() => {
+    expect_plain_advice(settings, exponent, :terminal, waiting_at_each_refusal(lines))
     expect_plain_advice(settings, exponent, :terminal, lines)
     expect_plain_advice(settings, exponent, :pipe, lines)
 
@@ -865,7 +887,7 @@ test "a refused line leaves no trace, and the readings before it stay saved" wit
     expect read_file("a.txt") == two_readings + "120 5.3 0 7.1 104\n"
 
     write_file("a.txt", two_readings)
-    outcome = run_typed("--record a.txt", input)
+    outcome = run_typed("--record a.txt", line_by_line(input))
     expect outcome.exit_code == 0 and outcome.stdout.ends_with(paused(166))
     expect read_file("a.txt") == two_readings + "120 5.3 0 7.1 104\n145 5 0 6.6 105\n"
   })
@@ -1044,7 +1066,15 @@ test "whatever fails, all that got a reply stays in the record" with scenarios {
 
 // One run on a record, which gets the next few lines. Afterwards, the technician may correct the
 // last step to this many degrees more than the smallest.
-data Day { line_count: Few, source: Source, says_pause: Bool, has_options: Bool, correction: Span? }
+data Day {
+  line_count: Few,
+  source: Source,
+  waits: Bool,
+  says_pause: Bool,
+  has_options: Bool,
+  correction: Span?,
+}
+
 type Few = Int where 0 <= it <= 5
 type Days = List<Day> where it.size <= 6
 
@@ -1075,6 +1105,7 @@ test "each day's output and record agree with a plain advisor's, through pauses 
     for index, day in days {
       var today = copy lines[used..].first_items(day.line_count)
       used += today.size
+      if day.source == :terminal and day.waits { today = waiting_at_each_refusal(today) }
       if day.says_pause { today += [Line.pause, Line.done] }
       arguments = if index == 0 or day.has_options { options(settings) } else { "" }
       plain = model.run(settings, day.source, today, edit record)
@@ -1099,8 +1130,7 @@ test "at a dumb terminal, a typo in a paste doesn't hide a stop" with scenarios 
   (arguments, saved) = each(("", none), ("--record a.txt", some("{settings_line}20 {flat}")))
   with_tool(() => {
     app = start_command("TERM=dumb {arguments}", has_piped_output: true, has_terminal: true)
-    app.type_text(typo_in_a_paste + each("\r", ""))
-    scenarios.wait(1s)
+    paste(app, typo_in_a_paste + each("\r", ""))
     expect read_file("a.txt") == saved
     expect app.stdout().lines()[4..] == [
       "Heat to 70 °C, cool, and measure.",
@@ -1128,5 +1158,61 @@ test "good lines in a paste are all taken, and a typo by itself throws nothing a
     expect screen(app).contains("Heat to 70 °C") and screen(app).contains("Heat to 120 °C")
     press(app, "5 0 6,6 105\r", "z has to be a number, such as -1.5 or 2.4e-6")
     expect not screen(app).contains("thrown away")
+  })
+}
+
+// A paste has some good readings, and then perhaps a line that's refused, with any input behind it.
+data Paste { good_count: Few, refused: Scrap?, behind: Behind }
+type Pastes = List<Paste> where it.size <= 4
+type Behind = List<Key> where it.size <= 5
+
+// Each of these is refused by itself, but most would make a reading with what's typed next.
+table Scrap | typed: Str {
+  nothing   | ""
+  sign      | "-"
+  digit     | "1"
+  start     | "6 0 8 "
+  comma     | "6 0 8,1 100"
+}
+
+table Key    | typed: Str {
+  reading    | "1 1 1 7\r"
+  unfinished | "1 1 1 7"
+  digit      | "7"
+  enter      | "\r"
+  done       | "done\r"
+  marked     | "\u{1b}[200~1 1 1 7\u{1b}[201~"
+}
+
+test "the record gets each reading before a refused line, and nothing that waited behind one" (
+  pastes: Pastes,
+  has_piped_output: Bool,
+) with scenarios {
+  with_tool(() => {
+    write_file("a.txt", settings_line.replace("700", "7000"))
+    app = start_command(
+      "TERM=dumb --record a.txt",
+      has_piped_output: has_piped_output,
+      has_terminal: true,
+    )
+    var saved = settings_line.replace("700", "7000"), count = 0
+    for drawn in pastes + [Paste { good_count: 1, refused: none, behind: [] }] {
+      var keys = ""
+      for _ in 0..drawn.good_count {
+        keys.add("6 0 8 {100 - count}\r")
+        saved.add("{20 + 50 * count} 6 0 8 {100 - count}\n")
+        count += 1
+      }
+
+      if drawn.refused is some(scrap) {
+        keys.add("{scrap.typed}\r{drawn.behind.map(key => key.typed).join("")}")
+      }
+
+      shown = app.stdout().size
+      paste(app, keys)
+      expect read_file("a.txt") == saved
+      expect app.stdout()[shown..].contains(thrown_away)
+        == (drawn.refused is not none and not drawn.behind.is_empty())
+    }
   })
 }

@@ -11,8 +11,10 @@ pub data Settings {
 }
 
 pub data Measured { x: Int, y: Int, z: Int, susceptibility: Int }
-pub type Line = measured(Measured) | slip(Slip) | blank(Blank) | pause | done
 pub type Source = terminal | pipe
+
+// At a terminal, lines arrive together up to a `wait`, where the technician waits for the replies.
+pub type Line = measured(Measured) | slip(Slip) | blank(Blank) | pause | done | wait
 
 // There's a slip for each reason to refuse a line. The last two are only refused as a first
 // reading.
@@ -167,7 +169,10 @@ pub fn run(
   }
 
   var temperature = advise(settings, record.rows, edit printed) else return Transcript { printed }
+  var is_behind_a_refusal = false
   for index, line in lines {
+    if line is :wait { is_behind_a_refusal = false }
+    if line is :wait or is_behind_a_refusal { continue }
     if line is :done { record.is_done = true }
     if line is :done or (line is :pause and is_recorded) { break }
     if line is :blank(_) and source == :pipe { continue }
@@ -183,7 +188,12 @@ pub fn run(
       }
 
       printed.push("Not accepted: {reason}.")
+      if lines.get(index + 1) is some(next) and next is not :wait {
+        printed.push("The input after it was thrown away.")
+      }
+
       printed.push("Type the reading for {temperature} °C again.")
+      is_behind_a_refusal = true
       continue
     }
 

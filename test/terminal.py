@@ -1,7 +1,8 @@
 #!/usr/bin/env python3
 # Runs the built program, $PROGRAM, at a real pseudo-terminal, since a simulated one doesn't turn
-# Ctrl-C into a signal. However the program is started, a session that's peppered with Ctrl-C has
-# to give the same replies as one without.
+# Ctrl-C into a signal, or fill up during a paste. However the program is started, a session that's
+# peppered with Ctrl-C or with bad pastes has to give the same replies as one without.
+import itertools
 import os
 import pty
 import select
@@ -13,6 +14,10 @@ import time
 
 READINGS = ["6 0 8 100", "5.9 0 7.9 101", "5.3 0 7.1 104", "5 0 6.6 131"]
 PATIENCE = 20  # seconds
+THROWN_AWAY = "The input after it was thrown away."
+
+# What may wait behind a refused line. The last is far more than a terminal holds.
+BEHIND = ["1 1 1 999\r", "1 1 1 999", "\x04", "1 1 1 999\r" * 20_000 + "9"]
 
 # Each way to start it has a TERM, and what follows the command. Without the editor, the terminal
 # sends its signal to tee as well, which needs -i to survive it.
@@ -35,6 +40,7 @@ class Terminal:
         if self.pid == 0:
             signal.signal(signal.SIGINT, signal.SIG_DFL)
             os.execvpe("sh", ["sh", "-c", f"trap : INT; {command}"], {**os.environ, "TERM": term})
+        os.set_blocking(self.fd, False)
 
     def wait_until(self, is_met):
         deadline = time.monotonic() + PATIENCE
@@ -54,7 +60,14 @@ class Terminal:
     def type(self, keys):
         if self.has_editor:
             self.wait_until(self.editor_is_open)
-        os.write(self.fd, keys.encode())
+        unsent = keys.encode()
+        while unsent:
+            readable, writable, _ = select.select([self.fd], [self.fd], [], PATIENCE)
+            assert readable or writable, "the input isn't being read"
+            if readable:
+                self.shown += os.read(self.fd, 65536)
+            if writable:
+                unsent = unsent[os.write(self.fd, unsent) :]
 
     def drop(self, line):
         dropped = self.shown.count(b"^C")
@@ -72,23 +85,36 @@ def replies(readings):
     return [line for line in printed.decode().splitlines() if line != "Finished by the technician."]
 
 
-def play(terminal):
+def drop_lines(terminal):
+    for unwanted in ["", "5", "1 1 1 999"]:
+        terminal.drop(unwanted)
+
+
+def paste_typos(terminal):
+    if terminal.has_editor:
+        return
+    for behind in BEHIND:
+        told = terminal.shown.count(THROWN_AWAY.encode())
+        terminal.type("-\r" + behind)
+        terminal.expect(THROWN_AWAY, told + 1)
+
+
+def play(terminal, disturb):
     for count in range(len(READINGS) + 1):
         for line in replies(READINGS[:count]):
             terminal.expect(line)
         if count < len(READINGS):
-            for unwanted in ["", "5", "1 1 1 999"]:
-                terminal.drop(unwanted)
+            disturb(terminal)
             terminal.type(READINGS[count] + "\r")
 
 
 failures = 0
-for term, redirection in STARTS:
+for (term, redirection), disturb in itertools.product(STARTS, [drop_lines, paste_typos]):
     terminal = Terminal(term, f'"$PROGRAM" {redirection}')
     try:
-        play(terminal)
+        play(terminal, disturb)
     except (AssertionError, OSError) as problem:
-        print(f"TERM={term} advisor {redirection}: the session was lost: {problem}")
+        print(f"TERM={term} advisor {redirection}: {disturb.__name__}: {problem}")
         failures += 1
     terminal.close()
 
