@@ -31,6 +31,7 @@
     message says that the line may be left.
 15. A specimen that follows the proposals is never heated past a temperature that `--include` lists
     without being measured at it.
+16. Input that was already waiting behind a refused line never becomes a reading, or part of one.
 
 ## Other rules
 - Susceptibilities are compared exactly, and a rise of exactly the limit is allowed. One with more

@@ -4,8 +4,12 @@ import screen_io
 import sockets
 import tasks
 import terminal
+import unix
 import extra/prompt
 import extra/term_ui { Validation }
+
+// A terminal passes a long paste on in pieces, so its input has only ended after this much quiet.
+const paste_gap = 50ms
 
 // One editor serves the whole session, so that it keeps the history of the accepted readings.
 pub type Keyboard { editor: prompt.Input, plain: io.Reader }
@@ -26,6 +30,39 @@ pub fn Keyboard.read_line(edit self, objection: fn(Str) -> Text?) -> Text? {
   // The editor would open the terminal even if the readings were coming from a file.
   if not Terminal.is_terminal(:input) { return @read_plain() }
   @read_edited(objection) catch terminal.NoTerminal(_) { @read_plain() }
+}
+
+// Throws away whatever was pasted or typed behind a plain line that's been refused, since it was
+// meant for later temperatures. Returns what to add to the refusal.
+pub fn Keyboard.discard_waiting(edit self) -> Str {
+  // In its normal mode, a terminal holds back a line that has no line break yet.
+  mode = set_mode(:raw)
+  notice = discard(edit @plain)
+  _ = set_mode(mode)
+  notice
+}
+
+fn set_mode(mode: unix.InputMode) -> unix.InputMode {
+  match Terminal.set_input_mode(mode) {
+    :done(previous) => previous
+    :failed(reason) => fail reason
+  }
+}
+
+fn discard(edit input: io.Reader) -> Str {
+  var notice: Str = ""
+  while has_more(edit input) {
+    input.skip(input.buffered().size)
+    notice = "\nThe input after it was thrown away."
+  }
+
+  notice
+}
+
+fn has_more(edit input: io.Reader) -> Bool {
+  // Unlike a deadline, this looks at the input however late it runs. If the terminal has failed,
+  // the next line's read finds that too.
+  tasks.cancel_when(() => input.fill(1) > 0, () => { _ = tasks.sleep(paste_gap) }) catch _ { false }
 }
 
 fn Keyboard.read_plain(edit self) -> Text? { @plain.read_line()?.utf8_lossy() }

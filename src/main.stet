@@ -15,11 +15,13 @@ import ./session { Refused, Session, is_word }
 // after one, and nothing more is printed.
 claim before Keyboard.read_line(_, _) { no_line_was_lost() }
 claim before Console.print(_) { no_line_was_lost() }
-claim never uses Stdin except [Keyboard.new, Keyboard.read_line]
+claim before Keyboard.discard_waiting(_) { Terminal.is_terminal(:input) returned true }
+claim never uses Stdin except [Keyboard.new, Keyboard.read_line, Keyboard.discard_waiting]
 claim never uses Stdout except [Console.print, Keyboard.read_line, cli.read, cli.report]
 
 // Nothing is read or printed after a failed save, and only `respond` makes a reply.
 claim before Keyboard.read_line(_, _) { RecordFile.save never failed }
+claim before Keyboard.discard_waiting(_) { RecordFile.save never failed }
 claim before Console.print(_) { RecordFile.save never failed }
 claim never uses Session.answer except [respond, Session.objection]
 
@@ -109,7 +111,8 @@ fn converse(take session: Session, edit file: RecordFile?) {
         fail RefusedLine { number: line_number, reason: refused.reason }
       }
 
-      "Not accepted: {refused.reason}.\nType the reading for {temperature} °C again."
+      notice = keyboard.discard_waiting()
+      "Not accepted: {refused.reason}.{notice}\nType the reading for {temperature} °C again."
     }
 
     Console.print(reply)
