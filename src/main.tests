@@ -1216,3 +1216,22 @@ test "the record gets each reading before a refused line, and nothing that waite
     }
   })
 }
+
+test "in the editor, a refused line in an unmarked paste isn't joined to the next" with scenarios {
+  with_tool(() => {
+    app = start_command("--record a.txt", has_terminal: true)
+    press(app, "", ">")
+    paste(app, "6 0 8 100\r-\r5.3 0 7.1 104{each("\r", "")}")
+    expect read_file("a.txt") == "{settings_line}20 {flat}"
+    expect screen(app).trim_end().lines().last_items(4).map(line => line.trim()) == [
+      "Heat to 70 °C, cool, and measure.",
+      "> -",
+      "expected 4 numbers with spaces between them, but found 1",
+      thrown_away,
+    ]
+
+    press(app, "{backspace}5.9 0 7.9 101\r", "Heat to 120 °C, cool, and measure.")
+    expect screen(app).contains("70 °C: remaining 0.9860, susceptibility 101")
+    expect read_file("a.txt") == two_readings
+  })
+}
