@@ -669,9 +669,10 @@ test "through tee, all output is shown between prompts, and the log is a piped r
     var copied = copy_to_terminal(app, 0), accepted = ""
     for entry in [Entry.reading(9, 255)] + entries {
       expect becomes_true(1s, () => editor_is_open(app))
+      if entry is :mended(x, _) { paste(app, "{x} 0 5\r") }
       (keys, line) = match entry {
         :reading(x, value) => ("{x} 0 5 {value}\r", "{x} 0 5 {value}\n")
-        :mended(x, value) => ("{x} 0 5\r {value}\r", "{x} 0 5 {value}\n")
+        :mended(x, value) => (" {value}\r", "{x} 0 5 {value}\n")
         :dropped => ("1 2{control_c}", "")
       }
 
@@ -1181,21 +1182,26 @@ table Key    | typed: Str {
   digit      | "7"
   enter      | "\r"
   done       | "done\r"
+  recalled   | "\u{1b}[A\r"
   marked     | "\u{1b}[200~1 1 1 7\u{1b}[201~"
+}
+
+// The editor's refusal is the last thing on the screen. A plain one goes on to ask again.
+fn says_thrown_away(app: HostProcess, has_editor: Bool) -> Bool {
+  if has_editor { return screen(app).trim_end().ends_with(thrown_away) }
+  app.stdout().lines().last_items(2).has(thrown_away)
 }
 
 test "the record gets each reading before a refused line, and nothing that waited behind one" (
   pastes: Pastes,
+  has_editor: Bool,
   has_piped_output: Bool,
 ) with scenarios {
+  command = "TERM={if has_editor { "xterm" } else { "dumb" }} --record a.txt"
   with_tool(() => {
-    write_file("a.txt", settings_line.replace("700", "7000"))
-    app = start_command(
-      "TERM=dumb --record a.txt",
-      has_piped_output: has_piped_output,
-      has_terminal: true,
-    )
     var saved = settings_line.replace("700", "7000"), count = 0
+    write_file("a.txt", saved)
+    app = start_command(command, has_piped_output: has_piped_output, has_terminal: true)
     for drawn in pastes + [Paste { good_count: 1, refused: none, behind: [] }] {
       var keys = ""
       for _ in 0..drawn.good_count {
@@ -1205,14 +1211,16 @@ test "the record gets each reading before a refused line, and nothing that waite
       }
 
       if drawn.refused is some(scrap) {
-        keys.add("{scrap.typed}\r{drawn.behind.map(key => key.typed).join("")}")
+        paste(app, "{keys}{scrap.typed}\r{drawn.behind.map(key => key.typed).join("")}")
+        expect says_thrown_away(app, has_editor) == not drawn.behind.is_empty()
+
+        // Anything more than the refused line would be left, and spoil the next reading.
+        if has_editor { paste(app, backspace.repeat(scrap.typed.size)) }
+      } else {
+        paste(app, keys)
       }
 
-      shown = app.stdout().size
-      paste(app, keys)
       expect read_file("a.txt") == saved
-      expect app.stdout()[shown..].contains(thrown_away)
-        == (drawn.refused is not none and not drawn.behind.is_empty())
     }
   })
 }

@@ -91,12 +91,12 @@ def drop_lines(terminal):
 
 
 def paste_typos(terminal):
-    if terminal.has_editor:
-        return
     for behind in BEHIND:
         told = terminal.shown.count(THROWN_AWAY.encode())
         terminal.type("-\r" + behind)
         terminal.expect(THROWN_AWAY, told + 1)
+        if terminal.has_editor:
+            terminal.type("\x7f")
 
 
 def play(terminal, disturb):
