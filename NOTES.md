@@ -65,8 +65,11 @@
   spaces. Lines after `done`, a stop or the oven's maximum are ignored, even bad ones.
 - Commas are refused, since they could be decimal points. A last line with no line break counts, so a
   file that's cut off inside its last number is read as it stands.
-- At a terminal, several readings in one paste count as one line, which is refused. A pasted tab
-  separates numbers, but the Tab key types nothing.
+- In the editor, several readings in one marked paste count as one line, which is refused. A tab in a
+  marked paste separates numbers, but the Tab key types nothing.
+- Any key that waits behind a refused line is thrown away, even `done`, Ctrl-C or Ctrl-D. So is the
+  rest of an unmarked paste after a blank line, which a terminal that sends CR LF makes of each line
+  end.
 - With `TERM=dumb` there's no editor or history, and Ctrl-C drops the line but also ends a `tee` that
   lacks `-i`. If the readings come from a pipe or a file, Ctrl-C ends the program.
 - The console can't take an accepted reading back, since that could restart a stopped specimen. Only

@@ -44,6 +44,12 @@ At a terminal, a bad line stays in place to be mended, Up recalls earlier readin
 line, and Ctrl-D on an empty line finishes, or with a record pauses. `tmp/main | tee log` keeps a copy
 of the replies.
 
+When a line is refused at a terminal, whatever was pasted or typed ahead after it is thrown away, and
+the refusal adds `The input after it was thrown away.` The lines before it stay accepted. Input that
+comes after a gap of 50 ms can't be told from fresh typing, so **a paste that trickles in,** as over a
+slow connection, can still put a later line in the refused one's place. With the editor, a tab in a
+paste that the terminal doesn't mark counts as the Tab key, which types nothing.
+
 Readings can also come from a pipe or a file, one to a line. Blank lines are skipped there, and the
 first refused line ends the run, with `advisor: line N: REASON.` on standard error. Lines count from
 1, blank ones included. The exit code is 0 however the specimen ends or pauses, and 2 for a bad
@@ -116,7 +122,7 @@ For any settings and any typed lines:
 - An accepted reading counts as it was read, at the temperature that was asked for. A refused
   line changes nothing.
 - Once a line from a file or a pipe is refused, no other line is read, no more replies are printed,
-  and the exit code is 2. This doesn't hold for lines that are pasted at a terminal (REVIEWS.md).
+  and the exit code is 2.
 - The program's own arithmetic and indexes can't crash it, apart from the run-time checks below.
 
 The *usual step* is the one that the magnetization calls for:
@@ -159,6 +165,8 @@ brings back the settings, every reading and `done`, or that a bad line gets the 
   prints replies, such as skipping blank lines, numbering them and asking again at a terminal.
   Generated sessions compare the whole output with a plain advisor's (src/model.tests), from a pipe
   and at a dumb terminal, under generated options and in units from 1e-300 to 1e300.
+- Throwing away what waits behind a refused line at a terminal. Generated pastes try it with and
+  without the editor, and test/terminal.py at a real pseudo-terminal.
 - Reading the options, and the line editor with its history. test/terminal.py tries Ctrl-C at a real
   pseudo-terminal, and needs Python 3.
 - Step sizes beyond the ranges above. A difference above 1.8e308 overflows a float, and gets the

@@ -25,7 +25,8 @@ pub fn surviving_control_c<E>(work: fn() fails E) {
 }
 
 // Returns the next line, or none at the end of the input. The editor doesn't submit a line while
-// `objection` returns a message for it, but a plain line comes back unchecked.
+// `objection` returns a message for it, and throws away what's waiting behind such a line. A plain
+// line comes back unchecked.
 pub fn Keyboard.read_line(edit self, objection: fn(Str) -> Text?) -> Text? {
   // The editor would open the terminal even if the readings were coming from a file.
   if not Terminal.is_terminal(:input) { return @read_plain() }
@@ -75,7 +76,7 @@ fn Keyboard.read_edited(edit self, objection: fn(Str) -> Text?) -> Text? {
     // The editor runs even if all output is piped, or Ctrl-C would end the program that reads it.
     typed = terminal.take_over_output(() => {
       terminal.prompt(screen => with screen_io.ScreenIo = screen {
-        @editor.read(validate: (before, after) => validation(objection(before + after)))
+        @editor.read(validate: (before, after) => validate(objection(before + after), edit @plain))
       })
     })
 
@@ -87,6 +88,7 @@ fn Keyboard.read_edited(edit self, objection: fn(Str) -> Text?) -> Text? {
   }
 }
 
-fn validation(objection: Text?) -> Validation {
-  if objection is some(message) { :invalid(message) } else { :valid }
+// The editor reads nothing past Enter, so all that's behind a refused line is still in `input`.
+fn validate(objection: Text?, edit input: io.Reader) -> Validation {
+  if objection is some(message) { :invalid(message + discard(edit input)) } else { :valid }
 }
