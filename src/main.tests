@@ -1243,3 +1243,25 @@ test "in the editor, a refused line in an unmarked paste isn't joined to the nex
     expect read_file("a.txt") == two_readings
   })
 }
+
+const one_list_only =
+  "advisor: --include can only be given once, so give one list, such as 540,560,580 (see --help)"
+
+// The last temperature was corrected from 100 °C.
+const corrected =
+  settings_line.replace("\n", " --include 100,150\n") + "20 {flat}70 {flat}95 {flat}"
+
+test "a second list is a bad option, even an equal one" with scenarios {
+  lists = each("--include 540 --include 580", "--include 100,150 --include 100,150")
+  with_tool(() => {
+    expect run_command(lists, flat) == CommandResult { exit_code: 2, stderr: "{one_list_only}\n" }
+    if each(false, true) { write_file("a.txt", corrected) }
+    expect complaint(lists) == one_list_only
+  })
+}
+
+test "for any other option, the last value counts" with scenarios {
+  with_tool(() => {
+    expect run_command("--max-rise 0.1 --max-rise 0.5").stdout.contains("by at most 50%.")
+  })
+}
