@@ -1265,3 +1265,32 @@ test "for any other option, the last value counts" with scenarios {
     expect run_command("--max-rise 0.1 --max-rise 0.5").stdout.contains("by at most 50%.")
   })
 }
+
+// One use of --include, which names these multiples of 10 °C above 30, and may follow another
+// option.
+data Naming { tens: Tens, is_joined: Bool, follows_another: Bool }
+type Ten = Int where 0 <= it <= 67
+type Tens = List<Ten> where 1 <= it.size <= 3
+type Namings = List<Naming> where it.size <= 3
+
+test "a command line is refused, or each temperature that it names gets a heating" (
+  namings: Namings,
+) with scenarios {
+  var arguments = "", named = List<Int>()
+  for naming in namings {
+    list = Set.of(naming.tens).keys().sorted().map(ten => 30 + 10 * ten)
+    if naming.follows_another { arguments.add(" --max-rise 0.5") }
+    arguments.add(if naming.is_joined { " --include=" } else { " --include " })
+    arguments.add(list.map(listed => "{listed}").join(","))
+    named += list
+  }
+
+  with_tool(() => {
+    outcome = run_command(arguments, flat.repeat(70))
+    if outcome.exit_code == 0 {
+      expect named.all(listed => outcome.stdout.contains("Heat to {listed} °C"))
+    } else {
+      expect namings.size > 1 and outcome.exit_code == 2 and outcome.stdout == ""
+    }
+  })
+}
