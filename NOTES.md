@@ -1,9 +1,6 @@
 # Notes
 
 ## Open questions
-- Is the smallest step meant to give way to `--include`? Cutting a step short can break rule 2: with
-  `--include 75`, the usual 70 °C would leave a step of 5. For now rule 2 holds. The step before is
-  changed, to 65 °C, and a list such as `100,105`, which no allowed steps can follow, is refused.
 - Should the console say when a corrected record has put a listed temperature out of reach, as 95 °C
   does 100 °C? For now it goes on to the others without a word.
 
@@ -50,8 +47,7 @@
   allowed steps add up to. It then becomes the longest shorter step that does neither, or if there's
   none, the shortest longer one. With a narrow range of steps, that can be several steps ahead.
 - A list is refused unless allowed steps can lead from the room's temperature to each one in turn.
-- A listed temperature is read as `--room` is, so `+0100` is 100. If `--include` is given twice, the
-  last list counts, as with any option.
+- A listed temperature is read as `--room` is, so `+0100` is 100.
 - A list is one of the record's settings, written last, as in `--max-rise 0.2 --include 540,560`. A
   record without one refuses `--include`. Between runs it can be added or changed by hand.
 - A corrected temperature may pass a listed one, or leave it out of reach. The record is still

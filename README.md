@@ -59,7 +59,8 @@ option, unreadable input, a refused line in a pipe or a file, or a failure of th
 With `--include 540,560,580`, the specimen gets a heating at each of those temperatures, unless it's
 stopped or finished first. They're whole °C in rising order, with commas and no spaces between them,
 above the room's temperature and no more than the oven's maximum. The opening repeats them, as in
-`Steps include 540, 560, 580 °C.`
+`Steps include 540, 560, 580 °C.` Give one list: a second `--include` is a bad option, even if it's
+the same. For the other options, the last value counts.
 
 A step that would pass one is cut short to land on it, and the next goes by the degrees that were
 really heated. Every step still lies between the smallest and the largest, so:

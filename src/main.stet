@@ -144,7 +144,7 @@ fn run(options: Options) {
 fn main() -> u8 {
   claim no_line_was_lost() or result == 2
 
-  options = cli.read<Options>("advisor") catch e { return cli.report(e) }
+  options = Options.from_command_line() catch e { return cli.report(e) }
   surviving_control_c(() => run(options)) catch e {
     if e is cli.Error(invalid) { return cli.report(invalid) }
     return io.report(2, "advisor: {e}")

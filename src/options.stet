@@ -25,6 +25,22 @@ pub Options is cli.Cli {
   record as "--record FILE"
 }
 
+// A repeated option's last value counts, but a second list would drop the first one's temperatures.
+pub fn Options.from_command_line() -> Options fails cli.Error {
+  options = cli.read<Options>("advisor")
+
+  // These can't be values, which have to be joined to their options if they start with a dash.
+  // Declaring a List would count them too, but the help would then say that it can be repeated.
+  if Env.args().count(word => word.cut('=').0 == "--include") > 1 {
+    fail cli.invalid(
+      "advisor",
+      "--include can only be given once, so give one list, such as 540,560,580",
+    )
+  }
+
+  options
+}
+
 // Returns the settings for a new specimen.
 pub fn Options.lab(self) -> Lab fails cli.Error {
   claim if succeeds { @agrees_with(result) }
