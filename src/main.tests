@@ -1294,3 +1294,53 @@ test "a command line is refused, or each temperature that it names gets a heatin
     }
   })
 }
+
+test "each run that resumes names a listed temperature that's out of reach, once" with scenarios {
+  with_tool(() => {
+    write_file("a.txt", corrected)
+    expect replies("--record a.txt", flat.repeat(2)) == [
+      "20 °C: remaining 1.0000, susceptibility 100",
+      "70 °C: remaining 1.0000, susceptibility 100",
+      "95 °C: remaining 1.0000, susceptibility 100",
+      "Listed but out of reach: 100 °C.",
+      "Heat to 140 °C, cool, and measure.",
+      "140 °C: remaining 1.0000, susceptibility 100",
+      "Heat to 150 °C, cool, and measure.",
+      "150 °C: remaining 1.0000, susceptibility 100",
+      "Heat to 200 °C, cool, and measure.",
+      "Paused. The next reading is for 200 °C.",
+    ]
+
+    expect read_file("a.txt") == "{corrected}140 {flat}150 {flat}"
+    expect replies("--record a.txt", "")[5..] == [
+      "Listed but out of reach: 100 °C.",
+      "Heat to 200 °C, cool, and measure.",
+      "Paused. The next reading is for 200 °C.",
+    ]
+  })
+}
+
+test "a listed temperature that's been passed is out of reach too" with scenarios {
+  (last, named, proposal) = each((95, "60, 100", 140), (90, "60", 100))
+  with_tool(() => {
+    write_file("a.txt", corrected.replace("100,150", "60,100,150").replace("95", "{last}"))
+    expect replies("--record a.txt", "")[3..5]
+      == ["Listed but out of reach: {named} °C.", "Heat to {proposal} °C, cool, and measure."]
+  })
+}
+
+test "nothing is called out of reach if it has its reading, or the specimen has ended"
+    with scenarios {
+  (contents, next_line) = each(
+    (corrected.replace("95", "100"), "Heat to 150 °C, cool, and measure."),
+    (corrected + "done\n", "Finished by the technician."),
+    (corrected.replace("95 {flat}", "95 6 0 8 131\n"), "STOP"),
+    (corrected.replace("700", "100").replace(",150", ""), "Finished: another step would pass"),
+  )
+
+  with_tool(() => {
+    write_file("a.txt", contents)
+    printed = replies("--record a.txt", "")
+    expect printed[3].starts_with(next_line) and not printed.any(line => line.contains("Listed"))
+  })
+}
