@@ -1344,3 +1344,32 @@ test "nothing is called out of reach if it has its reading, or the specimen has 
     expect printed[3].starts_with(next_line) and not printed.any(line => line.contains("Listed"))
   })
 }
+
+type Extras = List<Span> where it.size <= 6
+
+test "however a record was corrected, each listed temperature gets a reading or else is named" (
+  drawn: DrawnLab,
+  extras: Extras,
+) with scenarios {
+  settings = settings_of(drawn)
+  var contents = record_text(settings, 0, Record {}) + "{settings.room} {flat}"
+  var last = settings.room
+  for extra in extras {
+    next = last + min(settings.min_step + extra, settings.max_step)
+    if next + settings.min_step > settings.oven_max { break }
+    contents.add("{next} {flat}")
+    last = next
+  }
+
+  with_tool(() => {
+    write_file("a.txt", contents)
+    stdout = recorded(flat.repeat(settings.oven_max))
+    before_any_proposal = stdout.cut_text("Heat to").0
+    notice = before_any_proposal.cut_text("Listed but out of reach:").1 else ""
+    named = notice.words().filter_map(word => word.trim_suffix(",").to_int())
+    expect stdout.contains("would pass the oven's maximum")
+    for listed in settings.include {
+      expect stdout.contains("\n{listed} °C: remaining") != named.has(listed)
+    }
+  })
+}

@@ -135,6 +135,15 @@ fn advise(settings: Settings, rows: [Row], edit printed: List<Text>) -> Int? {
   next
 }
 
+// Returns the listed temperatures that have no reading, and that no steps lead to from the last.
+fn out_of_reach(settings: Settings, rows: [Row]) -> List<Text> {
+  last = rows.last()?.temperature else settings.room
+  settings.include
+    .filter(listed => rows.all(row => row.temperature != listed))
+    .filter(listed => listed < last or not adds_up(settings, listed - last))
+    .map(listed => "{listed}")
+}
+
 // Returns what the console should print without a record.
 pub fn transcript(settings: Settings, source: Source, lines: [Line]) -> Transcript {
   var unsaved = Record {}
@@ -169,6 +178,11 @@ pub fn run(
   }
 
   var temperature = advise(settings, record.rows, edit printed) else return Transcript { printed }
+  missed = out_of_reach(settings, record.rows)
+  if not missed.is_empty() {
+    printed.insert(printed.size - 1, "Listed but out of reach: {missed.join(", ")} °C.")
+  }
+
   var is_behind_a_refusal = false
   for index, line in lines {
     if line is :wait { is_behind_a_refusal = false }
