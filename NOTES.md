@@ -1,8 +1,7 @@
 # Notes
 
 ## Open questions
-- Should the console say when a corrected record has put a listed temperature out of reach, as 95 °C
-  does 100 °C? For now it goes on to the others without a word.
+None.
 
 ## Rules that must always hold
 1. Each proposed temperature is above the last one, and no more than the oven's maximum.
@@ -29,6 +28,7 @@
 15. A specimen that follows the proposals is never heated past a temperature that `--include` lists
     without being measured at it.
 16. Input that was already waiting behind a refused line never becomes a reading, or part of one.
+17. No proposal passes over a listed temperature without the technician being told.
 
 ## Other rules
 - Susceptibilities are compared exactly, and a rise of exactly the limit is allowed. One with more

@@ -88,8 +88,11 @@ The readings before it are saved already, and would be taken again for later tem
 kill or a failed save, resume with no input first, to see which reading is next.
 
 Between runs you can correct the record by hand. Each reading counts at the temperature on its line,
-and the advice is worked out afresh. If that puts a listed temperature out of reach, it's passed over
-for the next. Blank lines and extra white space are allowed. The record is refused, with
+and the advice is worked out afresh. A listed temperature that has no reading, and that allowed steps
+can't reach from the last one, is passed over for the next. Each run that resumes with a proposal says
+so just before it, as in `Listed but out of reach: 60, 100 °C.`
+
+Blank lines and extra white space are allowed. The record is refused, with
 `advisor: FILE: line N: REASON.`, at the first of these:
 - a first line that isn't five valid settings, in the order above, and perhaps a usable `--include`
 - a line that's neither `done` nor a whole temperature and a reading that the console would accept
@@ -139,7 +142,7 @@ the first length.
 With `--include`:
 - If every heating has followed its proposal, nothing above a listed temperature is proposed until the
   specimen has been measured there, and the oven's maximum can't finish it before then. After a
-  record is corrected or its list is edited, a listed temperature can be missed, with no warning.
+  record is corrected or its list is edited, a listed temperature can be missed.
 - The usual step is kept unless it would pass a listed temperature that's within reach, or put one
   out of reach. It then becomes the longest shorter step that does neither, or else the shortest
   longer one. This holds after a correction too.

@@ -74,7 +74,14 @@ fn Session.progress(self) -> Text {
   }
 
   listed = specimen.steps.map(step => "{summary(step)}\n").join("")
-  listed + if @is_done { finished } else { advice(specimen) }
+  listed + if @is_done { finished } else { warning(specimen) + advice(specimen) }
+}
+
+// Only an edited record puts a listed temperature out of reach, so it's enough to warn on resuming.
+fn warning(specimen: Specimen) -> Text {
+  missed = specimen.out_of_reach()
+  if missed.is_empty() or specimen.advice is not :heat_to(_) { return "" }
+  "Listed but out of reach: {missed.map(listed => "{listed}").join(", ")} °C.\n"
 }
 
 // Returns the temperature whose reading comes next, or none if the session is over.

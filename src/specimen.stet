@@ -1,5 +1,5 @@
 // One specimen's steps so far, and what to do with it next.
-import ./lab { Celsius, Degrees, Lab, the_room_leads_to_each }
+import ./lab { Celsius, Degrees, Lab, can_climb, the_room_leads_to_each }
 import ./pacing
 import ./reading { Reading }
 import ./susceptibility { rose_beyond }
@@ -158,6 +158,15 @@ pub fn Specimen.new(lab: Lab, reading: Reading) -> Specimen {
 
 pub fn Specimen.first(self) -> Step { @steps[0] }
 pub fn Specimen.latest(self) -> Step { @steps[@steps.size - 1] }
+
+// Returns the listed temperatures that have no reading, and that no allowed steps can now land on.
+pub fn Specimen.out_of_reach(self) -> List<Celsius> {
+  measured = Set.of(@steps.map(step => step.temperature))
+  last = @latest().temperature
+  @lab.include.filter(listed => {
+    not measured.has(listed) and not can_climb(@lab.min_step, @lab.max_step, last, listed)
+  })
+}
 
 // Takes the reading that was made after heating to this temperature, proposed or not.
 pub fn Specimen.record(edit self, temperature: Int, reading: Reading) {

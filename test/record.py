@@ -78,3 +78,13 @@ RECORD.write_text("".join(lines[:-100]))
 code, printed, _ = run("1 2 3 100\n" * 100)
 assert code == 0 and printed.endswith("the oven's maximum of 200100 °C.\n")
 assert printed.count("remaining") == 200_101 and RECORD.read_text() == "".join(lines)
+
+# A long record that has missed half of a longer list.
+listed = ",".join(str(temperature) for temperature in range(2, 400_004, 2))
+settings = "settings --room 0 --oven-max 500000 --min-step 2 --max-step 4 --max-rise 0.2"
+lines = [f"{settings} --include {listed}\n"]
+lines += [f"{temperature} 1 2 3 100\n" for temperature in [*range(0, 400_000, 4), 399_999]]
+RECORD.write_text("".join(lines))
+missed = ", ".join(str(temperature) for temperature in [*range(2, 400_000, 4), 400_000])
+code, printed, _ = run("")
+assert code == 0 and f"\nListed but out of reach: {missed} °C.\nHeat to 400002 °C" in printed
