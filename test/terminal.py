@@ -2,9 +2,9 @@
 # Runs the built program, $PROGRAM, at a real pseudo-terminal, since a simulated one doesn't turn
 # Ctrl-C into a signal, or fill up during a paste. However the program is started, a session that's
 # peppered with Ctrl-C or with bad pastes has to give the same replies as one without.
-import itertools
 import os
 import pty
+import random
 import select
 import signal
 import subprocess
@@ -42,12 +42,15 @@ class Terminal:
             os.execvpe("sh", ["sh", "-c", f"trap : INT; {command}"], {**os.environ, "TERM": term})
         os.set_blocking(self.fd, False)
 
-    def wait_until(self, is_met):
-        deadline = time.monotonic() + PATIENCE
+    def wait_until(self, is_met, seconds=PATIENCE):
+        deadline = time.monotonic() + seconds
         while not is_met() and time.monotonic() < deadline:
-            if select.select([self.fd], [], [], 0.01)[0]:
+            if select.select([self.fd], [], [], min(seconds, 0.01))[0]:
                 self.shown += os.read(self.fd, 65536)  # This fails once the program has ended.
         return is_met()
+
+    def wait(self, seconds):
+        self.wait_until(lambda: False, seconds)
 
     def expect(self, text, count=1):
         assert self.wait_until(lambda: self.shown.count(text.encode()) >= count), f"no {text!r}"
@@ -108,14 +111,42 @@ def play(terminal, disturb):
             terminal.type(READINGS[count] + "\r")
 
 
-failures = 0
-for (term, redirection), disturb in itertools.product(STARTS, [drop_lines, paste_typos]):
+# Some of these presses come between two prompts, when the terminal makes a signal of them.
+def hammer_control_c(terminal):
+    terminal.type("6 0 8 100\r")
+    terminal.expect("Heat to 70 °C")
+    gaps = random.Random(8)
+    for _ in range(300):
+        os.write(terminal.fd, b"\x03")
+        terminal.wait(gaps.uniform(0, 0.002))
+    terminal.wait(1)
+    terminal.type("5.9 0 7.9 101\r")
+    terminal.expect("70 °C: remaining 0.9860, susceptibility 101")
+    terminal.expect("Heat to 120 °C, cool, and measure.")
+    terminal.type("\x1b[A\r")
+    terminal.expect("120 °C: remaining 0.9860, susceptibility 101")
+    terminal.type("\x1b[A\x1b[A\r")
+    terminal.expect("170 °C: remaining 1.0000, susceptibility 100")
+
+
+# Returns 1 if the session fails, and else 0.
+def failures_of(name, term, redirection, session):
     terminal = Terminal(term, f'"$PROGRAM" {redirection}')
     try:
-        play(terminal, disturb)
+        session(terminal)
+        return 0
     except (AssertionError, OSError) as problem:
-        print(f"TERM={term} advisor {redirection}: {disturb.__name__}: {problem}")
-        failures += 1
-    terminal.close()
+        print(f"TERM={term} advisor {redirection}: {name}: {problem}")
+        return 1
+    finally:
+        terminal.close()
+
+
+failures = 0
+for start in STARTS:
+    failures += failures_of("Ctrl-C", *start, lambda terminal: play(terminal, drop_lines))
+    failures += failures_of("pastes", *start, lambda terminal: play(terminal, paste_typos))
+for redirection in ["", "2>&1 | tee -i log"]:
+    failures += failures_of("bunched Ctrl-C", "xterm", redirection, hammer_control_c)
 
 sys.exit(1 if failures else 0)
