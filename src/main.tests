@@ -1373,3 +1373,41 @@ test "however a record was corrected, each listed temperature gets a reading or 
     }
   })
 }
+
+// Ctrl-C is a key while the terminal is raw, and otherwise a signal. A real terminal changes
+// between the two for only moments, so here the signal can come at any time.
+type Press = reading | as_a_key | as_a_signal
+type Millis = Int where 0 <= it <= 300
+type Presses = List<(Press, Millis)> where it.size <= 8
+
+test "whenever Ctrl-C comes, the session goes on with all of its readings" (
+  presses: Presses,
+  has_editor: Bool,
+  has_piped_output: Bool,
+) with scenarios {
+  command = if has_editor { "TERM=xterm" } else { "TERM=dumb" }
+  with_tool(() => {
+    app = start_command(command, has_piped_output: has_piped_output, has_terminal: true)
+    paste(app, flat)
+    var accepted = copy flat
+    for (kind, gap) in presses {
+      match kind {
+        :reading => {
+          app.type_text(flat)
+          accepted.add(flat)
+        }
+        :as_a_key if has_editor => app.type_text("1 2{control_c}")
+        :as_a_key | :as_a_signal => app.signal(:int)
+      }
+
+      scenarios.wait(1ms * gap)
+    }
+
+    // A signal that's been noticed can end a program as much as 5 s later.
+    expect app.wait_for_exit(10s) is none
+    app.type_text("done\r")
+    expect app.wait_for_exit(1s) == 0
+    expect app.stdout().count("remaining") == accepted.count("\n")
+    expect run_command("", accepted).stdout.lines().all(line => app.stdout().contains(line))
+  })
+}
