@@ -29,6 +29,7 @@ None.
     without being measured at it.
 16. Input that was already waiting behind a refused line never becomes a reading, or part of one.
 17. No proposal passes over a listed temperature without the technician being told.
+18. At a terminal, Ctrl-C itself never ends the session or loses an accepted reading.
 
 ## Other rules
 - Susceptibilities are compared exactly, and a rise of exactly the limit is allowed. One with more
@@ -66,8 +67,10 @@ None.
 - Any key that waits behind a refused line is thrown away, even `done`, Ctrl-C or Ctrl-D. So is the
   rest of an unmarked paste after a blank line, which a terminal that sends CR LF makes of each line
   end.
-- With `TERM=dumb` there's no editor or history, and Ctrl-C drops the line but also ends a `tee` that
-  lacks `-i`. If the readings come from a pipe or a file, Ctrl-C ends the program.
+- With `TERM=dumb` there's no editor or history. There, and between the editor's prompts, Ctrl-C also
+  drops lines that were typed ahead and not yet read.
+- At a terminal, `kill -INT` is ignored, since it can't be told from Ctrl-C. If the readings come from
+  a pipe or a file, either ends the program.
 - The console can't take an accepted reading back, since that could restart a stopped specimen. Only
   an edit of the record between runs can.
 - The history of typed readings lasts for one run, and isn't restored from a record.

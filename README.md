@@ -42,7 +42,7 @@ susceptibility counts from the lowest reading so far, however many steps it take
 
 At a terminal, a bad line stays in place to be mended, Up recalls earlier readings, Ctrl-C drops the
 line, and Ctrl-D on an empty line finishes, or with a record pauses. `tmp/main | tee log` keeps a copy
-of the replies.
+of the replies. Give it `-i`, since Ctrl-C can end a `tee` without that, and the session with it.
 
 When a line is refused at a terminal, whatever was pasted or typed ahead after it is thrown away, and
 the refusal adds `The input after it was thrown away.` The lines before it stay accepted. Input that
@@ -171,8 +171,9 @@ brings back the settings, every reading and `done`, or that a bad line gets the 
   and at a dumb terminal, under generated options and in units from 1e-300 to 1e300.
 - Throwing away what waits behind a refused line at a terminal. Generated pastes try it with and
   without the editor, and test/terminal.py at a real pseudo-terminal.
-- Reading the options, and the line editor with its history. test/terminal.py tries Ctrl-C at a real
-  pseudo-terminal, and needs Python 3.
+- Reading the options, and the line editor with its history.
+- That Ctrl-C never ends a session at a terminal. Generated sessions get it at any moment, and
+  test/terminal.py, which needs Python 3, tries it at a real pseudo-terminal.
 - Step sizes beyond the ranges above. A difference above 1.8e308 overflows a float, and gets the
   smallest step.
 - Pausing, and writing and reading the record's text. Generated sessions of several days, with

@@ -24,6 +24,18 @@ pub fn surviving_control_c<E>(work: fn() fails E) {
   if Terminal.is_terminal(:input) { sockets.ignore_signals([:int], work) } else { work() }
 }
 
+// `terminal.prompt` catches Ctrl-C's signal for itself, from before the keys are raw until after,
+// and then ends the program. With this provider, it leaves that signal to `surviving_control_c`.
+type ExceptControlC {}
+
+ExceptControlC is Signals {
+  fn catch(self, these: [unix.SignalKind], mutes: Bool, ms: Int) -> Signals.catch {
+    Signals.catch(these.filter(kind => kind != :int), mutes, ms)
+  }
+
+  forward open_queue, release, received, exit_with_signal
+}
+
 // Returns the next line, or none at the end of the input. The editor doesn't submit a line while
 // `objection` returns a message for it, and throws away what's waiting behind such a line. A plain
 // line comes back unchecked.
@@ -74,7 +86,7 @@ fn Keyboard.read_edited(edit self, objection: fn(Str) -> Text?) -> Text? {
   if not Terminal.is_terminal(:output) { _ = tasks.sleep(50ms) }
   loop {
     // The editor runs even if all output is piped, or Ctrl-C would end the program that reads it.
-    typed = terminal.take_over_output(() => {
+    typed = terminal.take_over_output(() => with Signals = ExceptControlC {} {
       terminal.prompt(screen => with screen_io.ScreenIo = screen {
         @editor.read(validate: (before, after) => validate(objection(before + after), edit @plain))
       })
