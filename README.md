@@ -127,6 +127,8 @@ For any settings and any typed lines:
   line changes nothing.
 - Once a line from a file or a pipe is refused, no other line is read, no more replies are printed,
   and the exit code is 2.
+- At a terminal, no line is read after a `Not accepted` until the step that throws away waiting input
+  has run. That it gets all of that input, and that the editor does the same, is only tested.
 - The program's own arithmetic and indexes can't crash it, apart from the run-time checks below.
 
 The *usual step* is the one that the magnetization calls for:
@@ -141,8 +143,10 @@ the first length.
 
 With `--include`:
 - If every heating has followed its proposal, nothing above a listed temperature is proposed until the
-  specimen has been measured there, and the oven's maximum can't finish it before then. After a
-  record is corrected or its list is edited, a listed temperature can be missed.
+  specimen has been measured there, and the oven's maximum can't finish it before then.
+- After a record is corrected or its list is edited, that still holds for each listed temperature that
+  isn't found to be out of reach. Those that are found are exactly the ones that have no reading, and
+  that allowed steps can't reach from the last. Printing them is only tested.
 - The usual step is kept unless it would pass a listed temperature that's within reach, or put one
   out of reach. It then becomes the longest shorter step that does neither, or else the shortest
   longer one. This holds after a correction too.
@@ -171,7 +175,7 @@ brings back the settings, every reading and `done`, or that a bad line gets the 
   and at a dumb terminal, under generated options and in units from 1e-300 to 1e300.
 - Throwing away what waits behind a refused line at a terminal. Generated pastes try it with and
   without the editor, and test/terminal.py at a real pseudo-terminal.
-- Reading the options, and the line editor with its history.
+- Reading the options, including the refusal of a second list, and the line editor with its history.
 - That Ctrl-C never ends a session at a terminal. Generated sessions get it at any moment, and
   test/terminal.py, which needs Python 3, tries it at a real pseudo-terminal.
 - Step sizes beyond the ranges above. A difference above 1.8e308 overflows a float, and gets the

@@ -19,6 +19,11 @@ claim before Keyboard.discard_waiting(_) { Terminal.is_terminal(:input) returned
 claim never uses Stdin except [Keyboard.new, Keyboard.read_line, Keyboard.discard_waiting]
 claim never uses Stdout except [Console.print, Keyboard.read_line, cli.read, cli.report]
 
+// At a terminal, what was waiting behind a refused line is thrown away before the next is read.
+claim before Keyboard.read_line(_, _) {
+  after respond failed _ { Keyboard.discard_waiting returned _ }
+}
+
 // Nothing is read or printed after a failed save, and only `respond` makes a reply.
 claim before Keyboard.read_line(_, _) { RecordFile.save never failed }
 claim before Keyboard.discard_waiting(_) { RecordFile.save never failed }

@@ -29,9 +29,10 @@ spec fn Session.can_be_at(self, temperature: Int) -> Bool {
   is_allowed(@lab, steps[steps.size - 1].temperature, temperature)
 }
 
-// A new session is on course, and `answer` keeps it so. Only a corrected record can take it off.
+// A session starts on course for each listed temperature that its opening doesn't call out of
+// reach, and `answer` keeps it so.
 pub proof fn no_listed_temperature_is_missed(session: Session, listed: Celsius) {
-  require is_on_course(session.lab, session.steps()), session.lab.include.has(listed)
+  require is_on_course(session.lab, session.steps(), listed), session.lab.include.has(listed)
 
   // Until it has had its reading, nothing above it is proposed, and no heating has passed it.
   spec steps = session.steps()
@@ -52,7 +53,7 @@ pub proof fn no_listed_temperature_is_missed(session: Session, listed: Celsius) 
 
 pub fn Session.new(lab: Lab) -> Session {
   claim result.lab == lab and result.steps().size == 0 and result.awaited() == lab.room
-  claim is_on_course(lab, result.steps())
+  claim every listed in lab.include { is_on_course(lab, result.steps(), listed) }
 
   Session { lab }
 }
@@ -111,7 +112,9 @@ pub fn Session.answer(edit self, line: Str) -> Text fails Refused {
   // Every valid line is accepted, and no other.
   claim succeeds == (old self).accepts(line)
   claim @lab == old @lab
-  claim if is_on_course(old @lab, (old self).steps()) { is_on_course(@lab, @steps()) }
+  claim every listed in @lab.include {
+    if is_on_course(old @lab, (old self).steps(), listed) { is_on_course(@lab, @steps(), listed) }
+  }
 
   // "done" ends the session, and no other line counts as the technician's word.
   claim if succeeds { @is_done == says_done(line) }

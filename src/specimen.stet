@@ -107,13 +107,11 @@ pub spec fn is_measured(steps: [Step], temperature: Int) -> Bool {
   any step in steps { step.temperature == temperature }
 }
 
-// Each listed temperature has had its reading, or steps that the lab allows can still land on it.
-pub spec fn is_on_course(lab: Lab, steps: [Step]) -> Bool {
+// This listed temperature has had its reading, or steps that the lab allows can still land on it.
+pub spec fn is_on_course(lab: Lab, steps: [Step], listed: Int) -> Bool {
   if steps.size == 0 { return true }
   last = steps[steps.size - 1].temperature
-  every listed in lab.include {
-    is_measured(steps, listed) or (last < listed and lab.leads(last, listed))
-  }
+  is_measured(steps, listed) or (last < listed and lab.leads(last, listed))
 }
 
 // A reading can follow these steps if there's a remaining fraction to report for it.
@@ -146,7 +144,11 @@ pub fn Specimen.new(lab: Lab, reading: Reading) -> Specimen {
   claim if succeeds { result.lab == lab and result.steps.size == 1 }
   claim if succeeds { result.first().temperature == lab.room }
   claim if succeeds { identical(result.first().reading, reading) }
-  claim if succeeds { is_on_course(lab, result.steps) } by { the_room_leads_to_each(lab) }
+  claim if succeeds {
+    every listed in lab.include { is_on_course(lab, result.steps, listed) }
+  } by {
+    the_room_leads_to_each(lab)
+  }
 
   if reading.magnetization.length() == 0.0 { fail Refusal.unmagnetized }
 
@@ -161,6 +163,9 @@ pub fn Specimen.latest(self) -> Step { @steps[@steps.size - 1] }
 
 // Returns the listed temperatures that have no reading, and that no allowed steps can now land on.
 pub fn Specimen.out_of_reach(self) -> List<Celsius> {
+  claim every listed in @lab.include { result.has(listed) != is_on_course(@lab, @steps, listed) }
+  claim every named in result { @lab.include.has(named) }
+
   measured = Set.of(@steps.map(step => step.temperature))
   last = @latest().temperature
   @lab.include.filter(listed => {
@@ -190,9 +195,11 @@ pub fn Specimen.record(edit self, temperature: Int, reading: Reading) {
   claim if succeeds { @latest().temperature == temperature }
   claim if succeeds { identical(@latest().reading, reading) }
 
-  // Following the proposal keeps a specimen on course.
+  // Following the proposal puts no listed temperature out of reach.
   claim if old @advice is :heat_to(next) and next == temperature {
-    if is_on_course(old @lab, old @steps) { is_on_course(@lab, @steps) }
+    every listed in @lab.include {
+      if is_on_course(old @lab, old @steps, listed) { is_on_course(@lab, @steps, listed) }
+    }
   }
 
   if @advice is not :heat_to(_) { fail Refusal.stopped }
