@@ -1,7 +1,9 @@
 # Notes
 
 ## Open questions
-None.
+- Should a blank line in the middle of an unmarked paste be skipped? It's refused, as any blank line
+  at a terminal is, so the good readings after it are thrown away. A terminal that pastes CR LF makes
+  one at every line's end, so only its first reading is taken.
 
 ## Rules that must always hold
 1. Each proposed temperature is above the last one, and no more than the oven's maximum.
@@ -51,8 +53,6 @@ None.
 - A listed temperature is read as `--room` is, so `+0100` is 100.
 - A list is one of the record's settings, written last, as in `--max-rise 0.2 --include 540,560`. A
   record without one refuses `--include`. Between runs it can be added or changed by hand.
-- A corrected temperature may pass a listed one, or leave it out of reach. The record is still
-  accepted, and the proposals go on to each listed temperature that allowed steps can reach.
 - The first magnetization can't be zero, or shorter than about 2.2e-308, where a float starts to lose
   digits. A reading whose length or remaining fraction is too large for a float is refused too.
 - A remaining fraction may be above 1, and is reported so.
@@ -64,9 +64,7 @@ None.
   file that's cut off inside its last number is read as it stands.
 - In the editor, several readings in one marked paste count as one line, which is refused. A tab in a
   marked paste separates numbers, but the Tab key types nothing.
-- Any key that waits behind a refused line is thrown away, even `done`, Ctrl-C or Ctrl-D. So is the
-  rest of an unmarked paste after a blank line, which a terminal that sends CR LF makes of each line
-  end.
+- Anything that waits behind a refused line is thrown away, even `done`, Ctrl-C or Ctrl-D.
 - With `TERM=dumb` there's no editor or history. There, and between the editor's prompts, Ctrl-C also
   drops lines that were typed ahead and not yet read.
 - At a terminal, `kill -INT` is ignored, since it can't be told from Ctrl-C. If the readings come from
