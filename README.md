@@ -40,7 +40,7 @@ Each step aims to change the magnetization by 5% of its first length, going by t
 The change is the vector difference, so a swing in direction shortens the step too. A rise in
 susceptibility counts from the lowest reading so far, however many steps it takes.
 
-At a terminal, a bad line stays in place to be mended, Up recalls earlier readings, Ctrl-C drops the
+At a terminal, a bad line stays in place to be mended, Up recalls this run's readings, Ctrl-C drops the
 line, and Ctrl-D on an empty line finishes, or with a record pauses. `tmp/main | tee log` keeps a copy
 of the replies. Give it `-i`, since Ctrl-C can end a `tee` without that, and the session with it.
 
@@ -49,6 +49,10 @@ the refusal adds `The input after it was thrown away.` The lines before it stay 
 comes after a gap of 50 ms can't be told from fresh typing, so **a paste that trickles in,** as over a
 slow connection, can still put a later line in the refused one's place. With the editor, a tab in a
 paste that the terminal doesn't mark counts as the Tab key, which types nothing.
+
+A blank line is refused at a terminal, even in an unmarked paste, since it may stand for a missing
+reading. A terminal that pastes CR LF line ends makes one after every line, so only the first reading
+of such a paste is taken, and the rest is thrown away.
 
 Readings can also come from a pipe or a file, one to a line. Blank lines are skipped there, and the
 first refused line ends the run, with `advisor: line N: REASON.` on standard error. Lines count from
