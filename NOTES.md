@@ -77,3 +77,5 @@ These are the ones that neither SPEC.md nor README.md gives.
 - A record that's replaced during a run ends it at the next save, even if the new file is an exact
   copy. So may one that's only touched. `pause` saves nothing, so it doesn't notice.
 - A run that's killed between a save and its reply leaves that reading in the record.
+- A new record that's made through a link doesn't have its own folder synced, so it may not survive a
+  power cut.

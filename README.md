@@ -57,7 +57,8 @@ of such a paste is taken, and the rest is thrown away.
 Readings can also come from a pipe or a file, one to a line. Blank lines are skipped there, and the
 first refused line ends the run, with `advisor: line N: REASON.` on standard error. Lines count from
 1, blank ones included. The exit code is 0 however the specimen ends or pauses, and 2 for a bad
-option, unreadable input, a refused line in a pipe or a file, or a failure of the record.
+option, unreadable input, a refused line in a pipe or a file, or a failure of the record. If the
+output can't be written, as on a full disk, piped readings are still saved, and the exit code is 101.
 
 ## Naming temperatures
 With `--include 540,560,580`, the specimen gets a heating at each of those temperatures, unless it's
@@ -107,7 +108,8 @@ Blank lines and extra white space are allowed. The record is refused, with
 
 A run ends with `advisor: FILE: REASON.` if an option disagrees with the record, the file can't be
 read or written, or another run has it open. So it does at the next save, with no reply to that line,
-if the record was edited, replaced or removed meanwhile.
+if the record was edited, replaced or removed meanwhile. A failed save therefore withholds a stop,
+until that reading is typed again.
 
 ## What's proved
 The proofs start from the numbers that were read and the lengths worked out from them, and stop at
