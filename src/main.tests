@@ -11,23 +11,61 @@ import ./model { Blank, Line, Measured, Record, Settings, Slip, Source, Transcri
 
 fn with_tool(scene: fn()) { scenarios.run(main, autostart: false, scene) }
 
-fn expect_bad_option(arguments: Str, message: Str) {
-  outcome = run_command(arguments)
-  expect outcome.exit_code == 2 and outcome.stdout == ""
-  expect outcome.stderr.contains(message)
+// Returns what a run prints, and expects it to end well.
+fn printed(arguments: Str, input: [u8] = []) -> Text {
+  outcome = run_command(arguments, input)
+  expect outcome.exit_code == 0 and outcome.stderr == ""
+  outcome.stdout
+}
+
+// Returns the one line that a run fails to start with, and expects it to do nothing else.
+fn complaint(arguments: Str) -> Text {
+  before = read_file("a.txt")
+  outcome = run_command(arguments, "5.3 0 7.1 104\n")
+  expect outcome.exit_code == 2 and outcome.stdout == "" and read_file("a.txt") == before
+  [line] = outcome.stderr.lines() else panic("there should be one line")
+  line
+}
+
+// Returns the lines after a new specimen's opening, starting with the reply to its first reading.
+fn replies(stdout: Str) -> List<Text> {
+  (above, some(rest)) =
+    stdout.cut_text("Measure at room temperature, 20 °C.\n") else panic("there's no opening")
+
+  expect above.lines().filter(line => not line.starts_with("Steps include")).size == 2
+  rest.lines().map(line => copy line)
+}
+
+fn screen(app: HostProcess) -> Text {
+  var pane = tui.Pane.new(80, 24, 0)
+  _ = pane.push(app.terminal_output().bytes)
+  pane.frame(0).text()
+}
+
+// Waits for the text to appear on the run's screen, or in its output if it has no terminal.
+fn wait_for(app: HostProcess, text: Str) {
+  expect becomes_true(1s, () => {
+    shown = if app.terminal_output().is_empty() { app.stdout() } else { screen(app) }
+    shown.contains(text)
+  })
+}
+
+fn press(app: HostProcess, keys: Str, expected: Str) {
+  app.type_text(keys)
+  wait_for(app, expected)
 }
 
 test "settings that can't work are refused" with scenarios {
   with_tool(() => {
-    expect_bad_option("--min-step 0", "has to be at least 1")
-    expect_bad_option("--min-step 2.5", "has to be an integer")
-    expect_bad_option("--min-step 51", "--min-step is above --max-step")
-    expect_bad_option("--room -1", "can't be below 0")
-    expect_bad_option("--oven-max 29", "there's no room for a step")
-    expect_bad_option("--max-rise 20", "has to be a fraction from 0 to 1")
-    expect_bad_option("--max-rise -0.1", "has to be a fraction from 0 to 1")
-    expect_bad_option("--max-rise 1.000001", "has to be a fraction from 0 to 1")
-    expect_bad_option("--max-rise 0.1234567", "at most 6 decimal places")
+    expect complaint("--min-step 0").contains("has to be at least 1")
+    expect complaint("--min-step 2.5").contains("has to be an integer")
+    expect complaint("--min-step 51").contains("--min-step is above --max-step")
+    expect complaint("--room -1").contains("can't be below 0")
+    expect complaint("--oven-max 29").contains("there's no room for a step")
+    expect complaint("--max-rise 20").contains("has to be a fraction from 0 to 1")
+    expect complaint("--max-rise -0.1").contains("has to be a fraction from 0 to 1")
+    expect complaint("--max-rise 1.000001").contains("has to be a fraction from 0 to 1")
+    expect complaint("--max-rise 0.1234567").contains("at most 6 decimal places")
   })
 }
 
@@ -43,13 +81,6 @@ test "the help gives each setting's real default" with scenarios {
       "{usual.max_rise} by default)",
     ]
   })
-}
-
-// Returns the lines that follow the three opening ones.
-fn replies(arguments: Str, input: [u8]) -> List<Text> {
-  outcome = run_command(arguments, input)
-  expect outcome.exit_code == 0 and outcome.stderr == ""
-  outcome.stdout.lines()[3..].map(line => copy line)
 }
 
 test "a specimen goes up to the oven's maximum" with scenarios {
@@ -77,7 +108,10 @@ test "a specimen goes up to the oven's maximum" with scenarios {
 
 test "a jump stops the specimen, says why, and nothing follows" with scenarios {
   with_tool(() => {
-    expect replies("", "3 4 0 100\n3 4 0 90\n0 0 1 115\n0 0 1 100\n")[3..] == [
+    expect replies(printed("", "3 4 0 100\n3 4 0 90\n0 0 1 115\n0 0 1 100\n")) == [
+      "20 °C: remaining 1.0000, susceptibility 100",
+      "Heat to 70 °C, cool, and measure.",
+      "70 °C: remaining 1.0000, susceptibility 90",
       "Heat to 120 °C, cool, and measure.",
       "120 °C: remaining 0.2000, susceptibility 115",
       "STOP: new magnetic minerals are forming. Don't heat this specimen again.",
@@ -94,7 +128,8 @@ fn readings_of(susceptibilities: Str) -> Text {
 
 // Expects the run to end with a stop for this rise, straight after this proposal's reading.
 fn expect_stop(input: Str, last_proposal: Int, rise: Str) {
-  [.., proposal, _, stop, reason, _] = replies("", input) else panic("there are too few replies")
+  [.., proposal, _, stop, reason, _] =
+    replies(printed("", input)) else panic("there are too few replies")
   expect proposal == "Heat to {last_proposal} °C, cool, and measure." and stop.starts_with("STOP")
   expect reason == "Susceptibility rose from {rise}."
 }
@@ -126,8 +161,8 @@ test "a stop names the lowest reading, and a bad line after it is ignored" with 
 
 test "done or the end of the input finishes the session" with scenarios {
   with_tool(() => {
-    expect replies("", each("", "done\n1 0 0 1\n")) == ["Finished by the technician."]
-    expect replies("", each("1 0 0 1", "1 0 0 1\r\n Done \r\n1 0 0 9\r\n")) == [
+    expect replies(printed("", each("", "done\n1 0 0 1\n"))) == ["Finished by the technician."]
+    expect replies(printed("", each("1 0 0 1", "1 0 0 1\r\n Done \r\n1 0 0 9\r\n"))) == [
       "20 °C: remaining 1.0000, susceptibility 1",
       "Heat to 70 °C, cool, and measure.",
       "Finished by the technician.",
@@ -162,18 +197,21 @@ test "the steps include the listed temperatures, and the opening says so" with s
 
 test "the step after a shortened one goes by the degrees that were really heated" with scenarios {
   with_tool(() => {
-    input = flat + "5.76 0 7.68 100\n"
-    expect run_command("--include 40", input).stdout.lines()[1] == "Steps include 40 °C."
-    expect replies("--include 40", input)[2..5] == [
+    stdout = printed("--include 40", flat + "5.76 0 7.68 100\n")
+    expect stdout.lines()[1] == "Steps include 40 °C."
+    expect replies(stdout) == [
+      "20 °C: remaining 1.0000, susceptibility 100",
       "Heat to 40 °C, cool, and measure.",
       "40 °C: remaining 0.9600, susceptibility 100",
       "Heat to 65 °C, cool, and measure.",
+      "Finished by the technician.",
     ]
   })
 }
 
 fn proposals(arguments: Str, input: Str) -> List<Int> {
-  replies(arguments, input).filter_map(line => line.strip_prefix("Heat to ")?.cut(' ').0.to_int())
+  replies(printed(arguments, input))
+    .filter_map(line => line.strip_prefix("Heat to ")?.cut(' ').0.to_int())
 }
 
 test "away from the listed temperatures, steps are chosen as usual" with scenarios {
@@ -195,7 +233,7 @@ test "the oven's maximum can be listed" with scenarios {
   with_tool(() => {
     arguments = "--oven-max 150 --include 100,150"
     expect proposals(arguments, flat.repeat(4)) == [70, 100, 150]
-    expect replies(arguments, flat.repeat(4)).last()
+    expect replies(printed(arguments, flat.repeat(4))).last()
       == "Finished: another step would pass the oven's maximum of 150 °C."
     expect proposals("--oven-max 125 --include 125", flat.repeat(4)) == [70, 115, 125]
   })
@@ -203,7 +241,10 @@ test "the oven's maximum can be listed" with scenarios {
 
 test "a stop comes before any listed temperature that's left" with scenarios {
   with_tool(() => {
-    expect replies("--include 100,130", readings_of("100 100 131"))[4..] == [
+    expect replies(printed("--include 100,130", readings_of("100 100 131"))) == [
+      "20 °C: remaining 1.0000, susceptibility 100",
+      "Heat to 70 °C, cool, and measure.",
+      "70 °C: remaining 1.0000, susceptibility 100",
       "Heat to 100 °C, cool, and measure.",
       "100 °C: remaining 1.0000, susceptibility 131",
       "STOP: new magnetic minerals are forming. Don't heat this specimen again.",
@@ -261,7 +302,7 @@ test "at a terminal, a refused line is asked for again" with scenarios {
   with_tool(() => {
     outcome = run_typed("", line_by_line(input))
     expect outcome.exit_code == 0 and outcome.stderr == ""
-    expect outcome.stdout.lines()[3..] == [
+    expect replies(outcome.stdout) == [
       "Not accepted: the first magnetization can't be zero, since the others are divided by it.",
       "Type the reading for 20 °C again.",
       "20 °C: remaining 1.0000, susceptibility 1",
@@ -279,19 +320,24 @@ test "at a terminal, a refused line is asked for again" with scenarios {
   })
 }
 
-// Expects a piped run to end with this complaint. Returns the lines after the three opening ones.
-fn replies_before(complaint: Str, input: [u8]) -> List<Text> {
-  outcome = run_command("", input)
-  expect outcome.exit_code == 2 and outcome.stderr == "advisor: {complaint}\n"
-  outcome.stdout.lines()[3..].map(line => copy line)
+// What a run with no options gives if it's cut short after these replies.
+fn cut_short(earlier: Str, reason: Str) -> CommandResult {
+  stdout = """
+    Steps are 10 to 50 °C, up to 700 °C. Susceptibility may rise by at most 20%.
+    Type each reading as x y z susceptibility, or type done to finish.
+    Measure at room temperature, 20 °C.
+    {earlier}
+    """
+
+  CommandResult { exit_code: 2, stdout, stderr: "advisor: {reason}\n" }
 }
 
 test "a typo in a file ends the run, so no later reading gets its temperature" with scenarios {
   with_tool(() => {
-    expect replies_before(
+    expect run_command("", "6 0 8 100\n5.9 0 7,9 150\n5.3 0 7.1 104\n") == cut_short(
+      "20 °C: remaining 1.0000, susceptibility 100\nHeat to 70 °C, cool, and measure.\n",
       "line 2: z has to be a number, such as -1.5 or 2.4e-6.",
-      "6 0 8 100\n5.9 0 7,9 150\n5.3 0 7.1 104\n",
-    ) == ["20 °C: remaining 1.0000, susceptibility 100", "Heat to 70 °C, cool, and measure."]
+    )
   })
 }
 
@@ -305,31 +351,29 @@ test "a file's blank lines are skipped, but counted" with scenarios {
   ]
 
   with_tool(() => {
-    expect replies_before(
+    expect run_command("", start + "5.3 0 7.1\n") == cut_short(
+      accepted.join("\n") + "\n",
       "line 5: expected 4 numbers with spaces between them, but found 3.",
-      start + "5.3 0 7.1\n",
-    ) == accepted
+    )
 
-    expect replies("", start + "\n") == accepted + ["Finished by the technician."]
+    expect replies(printed("", start + "\n")) == accepted + ["Finished by the technician."]
   })
 }
 
 test "any white space makes a blank line, and bytes that aren't text don't" with scenarios {
   blank = each("\r", "\t", "\u{b}\u{c}", "\u{a0}\u{3000}")
   with_tool(() => {
-    expect replies_before(
-      "line 2: expected 4 numbers with spaces between them, but found 1.",
-      concat(["{blank}\n", [0xff], "\n6 0 8 100\n"]),
-    ).is_empty()
+    expect run_command("", concat(["{blank}\n", [0xff], "\n6 0 8 100\n"]))
+      == cut_short("", "line 2: expected 4 numbers with spaces between them, but found 1.")
   })
 }
 
 test "a file whose first reading is refused gets only the opening" with scenarios {
   with_tool(() => {
-    expect replies_before(
+    expect run_command("", "0 0 0 100\n6 0 8 100\n") == cut_short(
+      "",
       "line 1: the first magnetization can't be zero, since the others are divided by it.",
-      "0 0 0 100\n6 0 8 100\n",
-    ).is_empty()
+    )
   })
 }
 
@@ -339,7 +383,9 @@ test "a typo at a dumb terminal can be typed again, though the output is piped" 
     paste(app, "6 0 8 100\r5.9 0 7,9 101\r")
     app.type_text("5.9 0 7.9 101\rdone\r")
     expect app.wait_for_exit(1s) == 0
-    expect app.stdout().lines()[5..] == [
+    expect replies(app.stdout()) == [
+      "20 °C: remaining 1.0000, susceptibility 100",
+      "Heat to 70 °C, cool, and measure.",
       "Not accepted: z has to be a number, such as -1.5 or 2.4e-6.",
       "Type the reading for 70 °C again.",
       "70 °C: remaining 0.9860, susceptibility 101",
@@ -515,18 +561,6 @@ test "all that's printed agrees with a plain advisor, for any settings, unit and
   })
 }
 
-fn screen(app: HostProcess) -> Text {
-  var pane = tui.Pane.new(80, 24, 0)
-  _ = pane.push(app.terminal_output().bytes)
-  pane.frame(0).text()
-}
-
-// Types the keys, and waits for the screen to show the text.
-fn press(app: HostProcess, keys: Str, expected: Str) {
-  app.type_text(keys)
-  expect becomes_true(1s, () => screen(app).contains(expected))
-}
-
 const up = "\u{1b}[A"
 const left = "\u{1b}[D"
 const backspace = "\u{7f}"
@@ -537,7 +571,7 @@ test "at a terminal, a bad line stays to be mended, and an earlier one can be re
     with scenarios {
   with_tool(() => {
     app = start_command("", has_terminal: true)
-    press(app, "", ">")
+    wait_for(app, ">")
     press(app, "3 4 0\r", "expected 4 numbers")
     press(app, " 100\r", "Heat to 70 °C")
     press(app, "{up}{backspace}5\r", "70 °C: remaining 1.0000, susceptibility 105")
@@ -549,7 +583,7 @@ test "at a terminal, a bad line stays to be mended, and an earlier one can be re
 test "a line is checked whole, wherever the cursor is" with scenarios {
   with_tool(() => {
     app = start_command("", has_terminal: true)
-    press(app, "", ">")
+    wait_for(app, ">")
     press(app, "3 4 0 100{left.repeat(each(0..10))}\r", "remaining 1.0000, susceptibility 100")
     press(app, "3 4 0 100 7{left}{left}\r", "but found 5")
     expect not screen(app).contains("Not accepted")
@@ -559,7 +593,7 @@ test "a line is checked whole, wherever the cursor is" with scenarios {
 test "Ctrl-C drops the line, and Ctrl-D finishes" with scenarios {
   with_tool(() => {
     app = start_command("", has_terminal: true)
-    press(app, "", ">")
+    wait_for(app, ">")
     press(app, "0 0 0 1\r", "the first magnetization can't be zero")
     press(app, "{control_c}1 0 0 7\r", "20 °C: remaining 1.0000, susceptibility 7")
     press(app, control_d, "Finished by the technician.")
@@ -570,7 +604,7 @@ test "Ctrl-C drops the line, and Ctrl-D finishes" with scenarios {
 test "readings that are typed ahead are each taken once, and none after a stop" with scenarios {
   with_tool(() => {
     app = start_command("", has_terminal: true)
-    press(app, "", ">")
+    wait_for(app, ">")
     press(app, "1 0 0 100\r1 0 0 101\r1 0 0 150\r1 0 0 100\r", "to 150 at 120 °C")
     expect app.wait_for_exit(1s) == 0
     expect screen(app).contains("70 °C: remaining 1.0000, susceptibility 101")
@@ -578,10 +612,10 @@ test "readings that are typed ahead are each taken once, and none after a stop" 
   })
 }
 
-test "several readings in one paste are refused, and none is taken" with scenarios {
+test "several readings in one marked paste are refused, and none is taken" with scenarios {
   with_tool(() => {
     app = start_command("", has_terminal: true)
-    press(app, "", ">")
+    wait_for(app, ">")
     press(app, "\u{1b}[200~1 0 0 100\r1 0 0 150\u{1b}[201~\r", "but found 8")
     press(app, "{control_c}1 0 0 7\r", "20 °C: remaining 1.0000, susceptibility 7")
     press(app, control_d, "Finished by the technician.")
@@ -621,8 +655,7 @@ test "Ctrl-C doesn't end the session at a dumb terminal" with scenarios {
 test "Ctrl-C still ends a run whose readings come from a pipe" with scenarios {
   with_tool(() => {
     app = start_command("")
-    app.type_text("1 0 0 100\n")
-    expect becomes_true(1s, () => app.stdout().contains("Heat to 70 °C"))
+    press(app, "1 0 0 100\n", "Heat to 70 °C")
     app.signal(:int)
     expect app.wait_for_exit(1s) == 130
   })
@@ -709,26 +742,10 @@ const at_120 = "120 °C: remaining 0.8860, susceptibility 104\nHeat to 145 °C, 
 
 fn paused(temperature: Int) -> Text { "Paused. The next reading is for {temperature} °C.\n" }
 
-// Returns what a run on a.txt prints, and expects it to end well.
-fn recorded(input: Str, arguments: Str = "") -> Text {
-  outcome = run_command("--record a.txt {arguments}", input)
-  expect outcome.exit_code == 0 and outcome.stderr == ""
-  outcome.stdout
-}
-
-// Returns the one line that a run on a.txt fails with, and expects it to do nothing else.
-fn complaint(arguments: Str = "") -> Text {
-  before = read_file("a.txt")
-  outcome = run_command("--record a.txt {arguments}", "5.3 0 7.1 104\n")
-  expect outcome.exit_code == 2 and outcome.stdout == "" and read_file("a.txt") == before
-  [line] = outcome.stderr.lines() else panic("there should be one line")
-  line
-}
-
 test "a missing or empty record gets the settings and each reading" with scenarios {
   with_tool(() => {
     if each(false, true) { write_file("a.txt", "") }
-    expect recorded("6 0 8 100\n  5.9  0 7.9 101") == """
+    expect printed("--record a.txt", "6 0 8 100\n  5.9  0 7.9 101") == """
       {preamble}Measure at room temperature, 20 °C.
       20 °C: remaining 1.0000, susceptibility 100
       Heat to 70 °C, cool, and measure.
@@ -744,7 +761,8 @@ test "a missing or empty record gets the settings and each reading" with scenari
 test "a specimen can be paused before its first reading" with scenarios {
   with_tool(() => {
     for input in ["pause\n", ""] {
-      expect recorded(input) == "{preamble}Measure at room temperature, 20 °C.\n{paused(20)}"
+      expect printed("--record a.txt", input)
+        == "{preamble}Measure at room temperature, 20 °C.\n{paused(20)}"
       expect read_file("a.txt") == settings_line
     }
   })
@@ -753,17 +771,16 @@ test "a specimen can be paused before its first reading" with scenarios {
 test "a resumed specimen saves its numbers as typed, and reads nothing after pause" with scenarios {
   with_tool(() => {
     write_file("a.txt", two_readings)
-    expect recorded("5.30 0 71e-1 104\n PAUSE \nrubbish\n") == resumed + at_120 + paused(145)
+    expect printed("--record a.txt", "5.30 0 71e-1 104\n PAUSE \nrubbish\n")
+      == resumed + at_120 + paused(145)
     expect read_file("a.txt") == two_readings + "120 5.30 0 71e-1 104\n"
   })
 }
 
 test "without a record, pause is refused" with scenarios {
   with_tool(() => {
-    expect replies_before(
-      "line 1: expected 4 numbers with spaces between them, but found 1.",
-      "pause\n",
-    ).is_empty()
+    expect run_command("", "pause\n")
+      == cut_short("", "line 1: expected 4 numbers with spaces between them, but found 1.")
   })
 }
 
@@ -779,12 +796,14 @@ test "the record's settings apply, and a stopped specimen stays stopped" with sc
     """
 
   with_tool(() => {
-    _ = recorded("6 0 8 100\n6 0 8 95\n", "--max-rise 0.1")
-    expect recorded("6 0 8 106\n").replace("Heat to 120 °C, cool, and measure.\n", "") == stopped
+    _ = printed("--record a.txt --max-rise 0.1", "6 0 8 100\n6 0 8 95\n")
+    expect printed("--record a.txt", "6 0 8 106\n")
+        .replace("Heat to 120 °C, cool, and measure.\n", "")
+      == stopped
     before = read_file("a.txt")
-    expect recorded("6 0 8 100\n", "--max-rise 0.10") == stopped
+    expect printed("--record a.txt --max-rise 0.10", "6 0 8 100\n") == stopped
     expect read_file("a.txt") == before
-    expect complaint("--max-rise 0.2")
+    expect complaint("--record a.txt --max-rise 0.2")
       == "advisor: a.txt: --max-rise is 0.1 in the record, but 0.2 was given."
   })
 }
@@ -792,19 +811,20 @@ test "the record's settings apply, and a stopped specimen stays stopped" with sc
 test "options only have to work together for a new record" with scenarios {
   with_tool(() => {
     if each(false, true) { write_file("a.txt", "") }
-    expect complaint("--min-step 60") == "advisor: --min-step is above --max-step (see --help)"
-    _ = recorded("", "--min-step 60 --max-step 100")
-    expect recorded("6 0 8 100\n", "--min-step 60").ends_with(paused(120))
+    expect complaint("--record a.txt --min-step 60")
+      == "advisor: --min-step is above --max-step (see --help)"
+    _ = printed("--record a.txt --min-step 60 --max-step 100")
+    expect printed("--record a.txt --min-step 60", "6 0 8 100\n").ends_with(paused(120))
   })
 }
 
 test "a record keeps its list, which an option can repeat but not change" with scenarios {
   with_tool(() => {
-    _ = recorded(flat, "--include 100,130")
+    _ = printed("--record a.txt --include 100,130", flat)
     expect read_file("a.txt") == settings_line.replace("\n", " --include 100,130\n") + "20 {flat}"
-    stdout = recorded(flat, each("", "--include 100,130"))
+    stdout = printed("--record a.txt" + each("", " --include 100,130"), flat)
     expect stdout.lines()[1] == "Steps include 100, 130 °C." and stdout.ends_with(paused(100))
-    expect complaint("--include 100")
+    expect complaint("--record a.txt --include 100")
       == "advisor: a.txt: --include is 100,130 in the record, but 100 was given."
   })
 }
@@ -812,20 +832,22 @@ test "a record keeps its list, which an option can repeat but not change" with s
 test "a list can only be added to a record by hand, and counts from there on" with scenarios {
   with_tool(() => {
     write_file("a.txt", two_readings)
-    expect complaint("--include 100")
+    expect complaint("--record a.txt --include 100")
       == "advisor: a.txt: --include is not set in the record, but 100 was given."
 
     write_file("a.txt", two_readings.replace("0.2\n", "0.2 --include 50,75,100\n"))
-    expect recorded("").ends_with(paused(100))
+    expect printed("--record a.txt").ends_with(paused(100))
   })
 }
 
 test "done finishes a specimen for good" with scenarios {
   with_tool(() => {
     write_file("a.txt", two_readings)
-    expect recorded(each("done\n", " Done")) == resumed + "Finished by the technician.\n"
+    expect printed("--record a.txt", each("done\n", " Done"))
+      == resumed + "Finished by the technician.\n"
     expect read_file("a.txt") == two_readings + "done\n"
-    expect recorded("5.3 0 7.1 104\n") == preamble + two_summaries + "Finished by the technician.\n"
+    expect printed("--record a.txt", "5.3 0 7.1 104\n")
+      == preamble + two_summaries + "Finished by the technician.\n"
     expect read_file("a.txt") == two_readings + "done\n"
   })
 }
@@ -848,14 +870,14 @@ test "a specimen that has ended doesn't wait for input" with scenarios {
 test "a corrected temperature counts, if the lab allows its step" with scenarios {
   with_tool(() => {
     write_file("a.txt", two_readings + "\n110 5.3 0 7.1 104\n")
-    expect recorded("") == """
+    expect printed("--record a.txt") == """
       {preamble}{two_summaries}110 °C: remaining 0.8860, susceptibility 104
       Heat to 130 °C, cool, and measure.
       {paused(130)}
       """
 
     write_file("a.txt", two_readings + "\n{each(121, 79)} 5.3 0 7.1 104\n")
-    expect complaint()
+    expect complaint("--record a.txt")
       == "advisor: a.txt: line 5: "
         + "that temperature isn't a step that the lab allows after the one before."
   })
@@ -871,7 +893,7 @@ test "a bad record is refused at its first bad line" with scenarios {
 
   with_tool(() => {
     write_file("a.txt", contents)
-    expect complaint().starts_with("advisor: a.txt: line {line}: ")
+    expect complaint("--record a.txt").starts_with("advisor: a.txt: line {line}: ")
   })
 }
 
@@ -898,7 +920,7 @@ test "in the editor, only a mended line is saved, and pause or Ctrl-D pauses" wi
   with_tool(() => {
     write_file("a.txt", two_readings)
     app = start_command("--record a.txt", has_terminal: true)
-    press(app, "", ">")
+    wait_for(app, ">")
     press(app, "5.3 0 7.1 104\r", "Heat to 145 °C")
     press(app, "5 0 6,6 105\r", "z has to be a number")
     press(app, "{control_c}5 0 6.6 105\r", "Heat to 166 °C")
@@ -917,36 +939,26 @@ test "a record that can't be opened is named, with the reason" with scenarios {
   })
 }
 
-// Starts a run on a.txt, and waits until it has proposed this temperature.
-fn waiting_for(temperature: Int) -> HostProcess {
-  app = start_command("--record a.txt")
-  expect becomes_true(1s, () => app.stdout().contains("Heat to {temperature} °C"))
-  app
-}
-
 const interfered = "advisor: a.txt: it was edited, replaced or removed during this run.\n"
 
 test "a record is one run's until that's killed, and its removal is noticed" with scenarios {
   with_tool(() => {
     write_file("a.txt", two_readings)
-    first = waiting_for(120)
-    expect complaint() == "advisor: a.txt: another run has it open."
-    press_piped(first, "5.3 0 7.1 104\n", "Heat to 145 °C")
+    first = start_command("--record a.txt")
+    wait_for(first, "Heat to 120 °C")
+    expect complaint("--record a.txt") == "advisor: a.txt: another run has it open."
+    press(first, "5.3 0 7.1 104\n", "Heat to 145 °C")
     first.signal(:kill)
     expect first.wait_for_exit(1s) is not none
 
-    third = waiting_for(145)
-    printed = third.stdout()
+    third = start_command("--record a.txt")
+    wait_for(third, "Heat to 145 °C")
+    so_far = third.stdout()
     remove_file("a.txt")
     third.type_text("5 0 6.6 105\n")
-    expect third.wait_for_exit(1s) == 2 and third.stdout() == printed
+    expect third.wait_for_exit(1s) == 2 and third.stdout() == so_far
     expect third.stderr() == interfered and read_file("a.txt") is none
   })
-}
-
-fn press_piped(app: HostProcess, input: Str, expected: Str) {
-  app.type_text(input)
-  expect becomes_true(1s, () => app.stdout().contains(expected))
 }
 
 type Interference = edited_in_place | added_to | cut | replaced_by_a_copy | moved | removed
@@ -965,14 +977,15 @@ fn interfere(interference: Interference) {
 test "the next save notices any change to the record, and leaves it so" with scenarios {
   with_tool(() => {
     write_file("a.txt", two_readings)
-    app = waiting_for(120)
-    if each(false, true) { press_piped(app, "5.3 0 7.1 104\n", "Heat to 145 °C") }
-    printed = app.stdout()
+    app = start_command("--record a.txt")
+    wait_for(app, "Heat to 120 °C")
+    if each(false, true) { press(app, "5.3 0 7.1 104\n", "Heat to 145 °C") }
+    so_far = app.stdout()
     interference = each(Interference.all)
     main_host().run_function(() => interfere(interference) catch e { panic("{e}") })
     changed = (read_file("a.txt"), read_file("b.txt"))
     app.type_text(each("5 0 6.6 105\n", "done\n"))
-    expect app.wait_for_exit(1s) == 2 and app.stdout() == printed and app.stderr() == interfered
+    expect app.wait_for_exit(1s) == 2 and app.stdout() == so_far and app.stderr() == interfered
     expect (read_file("a.txt"), read_file("b.txt")) == changed
   })
 }
@@ -994,7 +1007,8 @@ test "a save that fails ends the run with no reply, and leaves the record as it 
     with scenarios {
   with_tool(() => {
     write_file("a.txt", two_readings)
-    app = waiting_for(120)
+    app = start_command("--record a.txt")
+    wait_for(app, "Heat to 120 °C")
     fault = each("no room", "room for a part", "a failed sync")
     match fault {
       "no room" => set_disk_fault(:full)
@@ -1023,7 +1037,7 @@ test "a disk that fails at the start leaves the record as it was" with scenarios
   with_tool(() => {
     write_file("a.txt", if has_readings { two_readings } else { "" })
     set_disk_fault(fault)
-    expect complaint().starts_with("advisor: a.txt: ")
+    expect complaint("--record a.txt").starts_with("advisor: a.txt: ")
   })
 }
 
@@ -1133,21 +1147,24 @@ test "at a dumb terminal, a typo in a paste doesn't hide a stop" with scenarios 
     app = start_command("TERM=dumb {arguments}", has_piped_output: true, has_terminal: true)
     paste(app, typo_in_a_paste + each("\r", ""))
     expect read_file("a.txt") == saved
-    expect app.stdout().lines()[4..] == [
+    refused: List<Text> = [
+      "20 °C: remaining 1.0000, susceptibility 100",
       "Heat to 70 °C, cool, and measure.",
       "Not accepted: z has to be a number, such as -1.5 or 2.4e-6.",
       thrown_away,
       "Type the reading for 70 °C again.",
     ]
 
+    expect replies(app.stdout()) == refused
     app.type_text("5.9 0 7.9 150\r")
     expect app.wait_for_exit(1s) == 0
-    expect app.stdout().lines()[8..] == [
-      "70 °C: remaining 0.9860, susceptibility 150",
-      "STOP: new magnetic minerals are forming. Don't heat this specimen again.",
-      "Susceptibility rose from 100 at 20 °C to 150 at 70 °C.",
-      "That rise is more than 20% of the room-temperature value, 100.",
-    ]
+    expect replies(app.stdout())
+      == refused + [
+        "70 °C: remaining 0.9860, susceptibility 150",
+        "STOP: new magnetic minerals are forming. Don't heat this specimen again.",
+        "Susceptibility rose from 100 at 20 °C to 150 at 70 °C.",
+        "That rise is more than 20% of the room-temperature value, 100.",
+      ]
   })
 }
 
@@ -1228,7 +1245,7 @@ test "the record gets each reading before a refused line, and nothing that waite
 test "in the editor, a refused line in an unmarked paste isn't joined to the next" with scenarios {
   with_tool(() => {
     app = start_command("--record a.txt", has_terminal: true)
-    press(app, "", ">")
+    wait_for(app, ">")
     paste(app, "6 0 8 100\r-\r5.3 0 7.1 104{each("\r", "")}")
     expect read_file("a.txt") == "{settings_line}20 {flat}"
     expect screen(app).trim_end().lines().last_items(4).map(line => line.trim()) == [
@@ -1256,7 +1273,7 @@ test "a second list is a bad option, even an equal one" with scenarios {
   with_tool(() => {
     expect run_command(lists, flat) == CommandResult { exit_code: 2, stderr: "{one_list_only}\n" }
     if each(false, true) { write_file("a.txt", corrected) }
-    expect complaint(lists) == one_list_only
+    expect complaint("--record a.txt {lists}") == one_list_only
   })
 }
 
@@ -1295,28 +1312,33 @@ test "a command line is refused, or each temperature that it names gets a heatin
   })
 }
 
+// The opening of a run with this list, as far as the last of its record's flat readings.
+fn resumed_flat(list: Str, temperatures: [Int]) -> Text {
+  summaries = temperatures.map(at => "{at} °C: remaining 1.0000, susceptibility 100")
+  preamble.replace("20%.\n", "20%.\nSteps include {list} °C.\n") + summaries.join("\n")
+}
+
 test "each run that resumes names a listed temperature that's out of reach, once" with scenarios {
   with_tool(() => {
     write_file("a.txt", corrected)
-    expect replies("--record a.txt", flat.repeat(2)) == [
-      "20 °C: remaining 1.0000, susceptibility 100",
-      "70 °C: remaining 1.0000, susceptibility 100",
-      "95 °C: remaining 1.0000, susceptibility 100",
-      "Listed but out of reach: 100 °C.",
-      "Heat to 140 °C, cool, and measure.",
-      "140 °C: remaining 1.0000, susceptibility 100",
-      "Heat to 150 °C, cool, and measure.",
-      "150 °C: remaining 1.0000, susceptibility 100",
-      "Heat to 200 °C, cool, and measure.",
-      "Paused. The next reading is for 200 °C.",
-    ]
+    expect printed("--record a.txt", flat.repeat(2)) == """
+      {resumed_flat("100, 150", [20, 70, 95])}
+      Listed but out of reach: 100 °C.
+      Heat to 140 °C, cool, and measure.
+      140 °C: remaining 1.0000, susceptibility 100
+      Heat to 150 °C, cool, and measure.
+      150 °C: remaining 1.0000, susceptibility 100
+      Heat to 200 °C, cool, and measure.
+      {paused(200)}
+      """
 
     expect read_file("a.txt") == "{corrected}140 {flat}150 {flat}"
-    expect replies("--record a.txt", "")[5..] == [
-      "Listed but out of reach: 100 °C.",
-      "Heat to 200 °C, cool, and measure.",
-      "Paused. The next reading is for 200 °C.",
-    ]
+    expect printed("--record a.txt") == """
+      {resumed_flat("100, 150", [20, 70, 95, 140, 150])}
+      Listed but out of reach: 100 °C.
+      Heat to 200 °C, cool, and measure.
+      {paused(200)}
+      """
   })
 }
 
@@ -1324,8 +1346,12 @@ test "a listed temperature that's been passed is out of reach too" with scenario
   (last, named, proposal) = each((95, "60, 100", 140), (90, "60", 100))
   with_tool(() => {
     write_file("a.txt", corrected.replace("100,150", "60,100,150").replace("95", "{last}"))
-    expect replies("--record a.txt", "")[3..5]
-      == ["Listed but out of reach: {named} °C.", "Heat to {proposal} °C, cool, and measure."]
+    expect printed("--record a.txt") == """
+      {resumed_flat("60, 100, 150", [20, 70, last])}
+      Listed but out of reach: {named} °C.
+      Heat to {proposal} °C, cool, and measure.
+      {paused(proposal)}
+      """
   })
 }
 
@@ -1340,8 +1366,11 @@ test "nothing is called out of reach if it has its reading, or the specimen has 
 
   with_tool(() => {
     write_file("a.txt", contents)
-    printed = replies("--record a.txt", "")
-    expect printed[3].starts_with(next_line) and not printed.any(line => line.contains("Listed"))
+    stdout = printed("--record a.txt")
+    [_settings, _list, _instructions, _at_room, _at_70, _last_reading, advice, ..] =
+      stdout.lines() else panic("there are too few lines")
+
+    expect advice.starts_with(next_line) and not stdout.contains("Listed")
   })
 }
 
@@ -1363,7 +1392,7 @@ test "however a record was corrected, each listed temperature gets a reading or 
 
   with_tool(() => {
     write_file("a.txt", contents)
-    stdout = recorded(flat.repeat(settings.oven_max))
+    stdout = printed("--record a.txt", flat.repeat(settings.oven_max))
     before_any_proposal = stdout.cut_text("Heat to").0
     notice = before_any_proposal.cut_text("Listed but out of reach:").1 else ""
     named = notice.words().filter_map(word => word.trim_suffix(",").to_int())
