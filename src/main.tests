@@ -6,20 +6,22 @@ import server/scenarios {
   CommandResult, DiskFault, HostProcess, becomes_true, check_concurrent, main_host, read_file,
   remove_file, run_command, power_loss, set_disk_fault, start_command, write_file,
 }
-import ./lab { Lab }
+import ./end_to_end/samples {
+  at_120, flat, paused, preamble, readings_of, resumed, settings_line, two_readings, two_summaries,
+}
 import ./model { Blank, Line, Measured, Record, Settings, Slip, Source, Transcript }
 
-fn with_tool(scene: fn()) { scenarios.run(main, autostart: false, scene) }
+pub fn with_tool(scene: fn()) { scenarios.run(main, autostart: false, scene) }
 
 // Returns what a run prints, and expects it to end well.
-fn printed(arguments: Str, input: [u8] = []) -> Text {
+pub fn printed(arguments: Str, input: [u8] = []) -> Text {
   outcome = run_command(arguments, input)
   expect outcome.exit_code == 0 and outcome.stderr == ""
   outcome.stdout
 }
 
 // Returns the one line that a run fails to start with, and expects it to do nothing else.
-fn complaint(arguments: Str) -> Text {
+pub fn complaint(arguments: Str) -> Text {
   before = read_file("a.txt")
   outcome = run_command(arguments, "5.3 0 7.1 104\n")
   expect outcome.exit_code == 2 and outcome.stdout == "" and read_file("a.txt") == before
@@ -28,7 +30,7 @@ fn complaint(arguments: Str) -> Text {
 }
 
 // Returns the lines after a new specimen's opening, starting with the reply to its first reading.
-fn replies(stdout: Str) -> List<Text> {
+pub fn replies(stdout: Str) -> List<Text> {
   (above, some(rest)) =
     stdout.cut_text("Measure at room temperature, 20 °C.\n") else panic("there's no opening")
 
@@ -36,141 +38,24 @@ fn replies(stdout: Str) -> List<Text> {
   rest.lines().map(line => copy line)
 }
 
-fn screen(app: HostProcess) -> Text {
+pub fn screen(app: HostProcess) -> Text {
   var pane = tui.Pane.new(80, 24, 0)
   _ = pane.push(app.terminal_output().bytes)
   pane.frame(0).text()
 }
 
 // Waits for the text to appear on the run's screen, or in its output if it has no terminal.
-fn wait_for(app: HostProcess, text: Str) {
+pub fn wait_for(app: HostProcess, text: Str) {
   expect becomes_true(1s, () => {
     shown = if app.terminal_output().is_empty() { app.stdout() } else { screen(app) }
     shown.contains(text)
   })
 }
 
-fn press(app: HostProcess, keys: Str, expected: Str) {
+pub fn press(app: HostProcess, keys: Str, expected: Str) {
   app.type_text(keys)
   wait_for(app, expected)
 }
-
-test "settings that can't work are refused" with scenarios {
-  with_tool(() => {
-    expect complaint("--min-step 0").contains("has to be at least 1")
-    expect complaint("--min-step 2.5").contains("has to be an integer")
-    expect complaint("--min-step 51").contains("--min-step is above --max-step")
-    expect complaint("--room -1").contains("can't be below 0")
-    expect complaint("--oven-max 29").contains("there's no room for a step")
-    expect complaint("--max-rise 20").contains("has to be a fraction from 0 to 1")
-    expect complaint("--max-rise -0.1").contains("has to be a fraction from 0 to 1")
-    expect complaint("--max-rise 1.000001").contains("has to be a fraction from 0 to 1")
-    expect complaint("--max-rise 0.1234567").contains("at most 6 decimal places")
-  })
-}
-
-test "the help gives each setting's real default" with scenarios {
-  usual = Lab {}
-  with_tool(() => {
-    help = run_command("--help").stdout.lines().filter(line => line.ends_with(" by default)"))
-    expect help.map(line => "{line.cut_last('(').1 else ""}") == [
-      "{usual.room} by default)",
-      "{usual.oven_max} by default)",
-      "{usual.min_step} by default)",
-      "{usual.max_step} by default)",
-      "{usual.max_rise} by default)",
-    ]
-  })
-}
-
-test "a specimen goes up to the oven's maximum" with scenarios {
-  stdout = """
-    Steps are 5 to 40 °C, up to 90 °C. Susceptibility may rise by at most 12.5%.
-    Type each reading as x y z susceptibility, or type done to finish.
-    Measure at room temperature, 25 °C.
-    25 °C: remaining 1.0000, susceptibility 0.00012
-    Heat to 65 °C, cool, and measure.
-    65 °C: remaining 0.9000, susceptibility 0.000135
-    Heat to 85 °C, cool, and measure.
-    85 °C: remaining 0.8900, susceptibility 0.00011
-    Heat to 90 °C, cool, and measure.
-    90 °C: remaining 0.5000, susceptibility 0.00011
-    Finished: another step would pass the oven's maximum of 90 °C.
-
-    """
-  with_tool(() => {
-    expect run_command(
-      "--room 25 --min-step 5 --max-step 40 --oven-max 90 --max-rise 0.125",
-      input: "6 0 8 1.2e-4\n5.4 0 7.2 1.35e-4\n5.34 0 7.12 1.1e-4\n3 0 4 1.1e-4\n",
-    ) == CommandResult { stdout }
-  })
-}
-
-test "a jump stops the specimen, says why, and nothing follows" with scenarios {
-  with_tool(() => {
-    expect replies(printed("", "3 4 0 100\n3 4 0 90\n0 0 1 115\n0 0 1 100\n")) == [
-      "20 °C: remaining 1.0000, susceptibility 100",
-      "Heat to 70 °C, cool, and measure.",
-      "70 °C: remaining 1.0000, susceptibility 90",
-      "Heat to 120 °C, cool, and measure.",
-      "120 °C: remaining 0.2000, susceptibility 115",
-      "STOP: new magnetic minerals are forming. Don't heat this specimen again.",
-      "Susceptibility rose from 90 at 70 °C to 115 at 120 °C.",
-      "That rise is more than 20% of the room-temperature value, 100.",
-    ]
-  })
-}
-
-// Returns a file of readings that differ only in their susceptibility.
-fn readings_of(susceptibilities: Str) -> Text {
-  susceptibilities.words().map(value => "6 0 8 {value}\n").join("")
-}
-
-// Expects the run to end with a stop for this rise, straight after this proposal's reading.
-fn expect_stop(input: Str, last_proposal: Int, rise: Str) {
-  [.., proposal, _, stop, reason, _] =
-    replies(printed("", input)) else panic("there are too few replies")
-  expect proposal == "Heat to {last_proposal} °C, cool, and measure." and stop.starts_with("STOP")
-  expect reason == "Susceptibility rose from {rise}."
-}
-
-test "a rise after a dip stops the specimen, however many steps it takes" with scenarios {
-  with_tool(() => {
-    expect_stop(readings_of("100 60 79 98 117"), 170, "60 at 70 °C to 98 at 170 °C")
-  })
-}
-
-test "a rise of exactly the limit goes on, and a stop names the first of equal lows"
-    with scenarios {
-  with_tool(() => {
-    expect_stop(readings_of("100 60 70 60 80 80.1"), 270, "60 at 70 °C to 80.1 at 270 °C")
-  })
-}
-
-test "the lowest susceptibility goes by its sign" with scenarios {
-  with_tool(() => {
-    expect_stop(readings_of("-10 -14 -12.5 -11.9"), 170, "-14 at 70 °C to -11.9 at 170 °C")
-  })
-}
-
-test "a stop names the lowest reading, and a bad line after it is ignored" with scenarios {
-  with_tool(() => {
-    expect_stop(readings_of("100 95 131") + "rubbish\n", 120, "95 at 70 °C to 131 at 120 °C")
-  })
-}
-
-test "done or the end of the input finishes the session" with scenarios {
-  with_tool(() => {
-    expect replies(printed("", each("", "done\n1 0 0 1\n"))) == ["Finished by the technician."]
-    expect replies(printed("", each("1 0 0 1", "1 0 0 1\r\n Done \r\n1 0 0 9\r\n"))) == [
-      "20 °C: remaining 1.0000, susceptibility 1",
-      "Heat to 70 °C, cool, and measure.",
-      "Finished by the technician.",
-    ]
-  })
-}
-
-const flat = "6 0 8 100\n"
 
 test "the steps include the listed temperatures, and the opening says so" with scenarios {
   stdout = """
@@ -317,63 +202,6 @@ test "at a terminal, a refused line is asked for again" with scenarios {
       "Heat to 80 °C, cool, and measure.",
       "Finished by the technician.",
     ]
-  })
-}
-
-// What a run with no options gives if it's cut short after these replies.
-fn cut_short(earlier: Str, reason: Str) -> CommandResult {
-  stdout = """
-    Steps are 10 to 50 °C, up to 700 °C. Susceptibility may rise by at most 20%.
-    Type each reading as x y z susceptibility, or type done to finish.
-    Measure at room temperature, 20 °C.
-    {earlier}
-    """
-
-  CommandResult { exit_code: 2, stdout, stderr: "advisor: {reason}\n" }
-}
-
-test "a typo in a file ends the run, so no later reading gets its temperature" with scenarios {
-  with_tool(() => {
-    expect run_command("", "6 0 8 100\n5.9 0 7,9 150\n5.3 0 7.1 104\n") == cut_short(
-      "20 °C: remaining 1.0000, susceptibility 100\nHeat to 70 °C, cool, and measure.\n",
-      "line 2: z has to be a number, such as -1.5 or 2.4e-6.",
-    )
-  })
-}
-
-test "a file's blank lines are skipped, but counted" with scenarios {
-  start = "\n6 0 8 100\n   \n5.9 0 7.9 101\n"
-  accepted: List<Text> = [
-    "20 °C: remaining 1.0000, susceptibility 100",
-    "Heat to 70 °C, cool, and measure.",
-    "70 °C: remaining 0.9860, susceptibility 101",
-    "Heat to 120 °C, cool, and measure.",
-  ]
-
-  with_tool(() => {
-    expect run_command("", start + "5.3 0 7.1\n") == cut_short(
-      accepted.join("\n") + "\n",
-      "line 5: expected 4 numbers with spaces between them, but found 3.",
-    )
-
-    expect replies(printed("", start + "\n")) == accepted + ["Finished by the technician."]
-  })
-}
-
-test "any white space makes a blank line, and bytes that aren't text don't" with scenarios {
-  blank = each("\r", "\t", "\u{b}\u{c}", "\u{a0}\u{3000}")
-  with_tool(() => {
-    expect run_command("", concat(["{blank}\n", [0xff], "\n6 0 8 100\n"]))
-      == cut_short("", "line 2: expected 4 numbers with spaces between them, but found 1.")
-  })
-}
-
-test "a file whose first reading is refused gets only the opening" with scenarios {
-  with_tool(() => {
-    expect run_command("", "0 0 0 100\n6 0 8 100\n") == cut_short(
-      "",
-      "line 1: the first magnetization can't be zero, since the others are divided by it.",
-    )
   })
 }
 
@@ -633,14 +461,6 @@ test "a dumb terminal gets plain lines" with scenarios {
   })
 }
 
-test "piped readings are used even when there's a terminal" with scenarios {
-  with_tool(() => {
-    app = start_command("", piped_input: "1 0 0 1\n".bytes, has_terminal: true)
-    expect app.wait_for_exit(1s) == 0
-    expect screen(app).contains("Heat to 70 °C")
-  })
-}
-
 // Without the editor, the terminal drops the line itself, and sends a signal.
 test "Ctrl-C doesn't end the session at a dumb terminal" with scenarios {
   with_tool(() => {
@@ -720,28 +540,6 @@ test "through tee, all output is shown between prompts, and the log is a piped r
   })
 }
 
-const settings_line =
-  "settings --room 20 --oven-max 700 --min-step 10 --max-step 50 --max-rise 0.2\n"
-
-const two_readings = settings_line + "20 6 0 8 100\n70 5.9 0 7.9 101\n"
-
-const preamble = """
-  Steps are 10 to 50 °C, up to 700 °C. Susceptibility may rise by at most 20%.
-  Type each reading as x y z susceptibility, pause to go on later, or done to finish.
-
-  """
-
-const two_summaries = """
-  20 °C: remaining 1.0000, susceptibility 100
-  70 °C: remaining 0.9860, susceptibility 101
-
-  """
-
-const resumed = preamble + two_summaries + "Heat to 120 °C, cool, and measure.\n"
-const at_120 = "120 °C: remaining 0.8860, susceptibility 104\nHeat to 145 °C, cool, and measure.\n"
-
-fn paused(temperature: Int) -> Text { "Paused. The next reading is for {temperature} °C.\n" }
-
 test "a missing or empty record gets the settings and each reading" with scenarios {
   with_tool(() => {
     if each(false, true) { write_file("a.txt", "") }
@@ -774,13 +572,6 @@ test "a resumed specimen saves its numbers as typed, and reads nothing after pau
     expect printed("--record a.txt", "5.30 0 71e-1 104\n PAUSE \nrubbish\n")
       == resumed + at_120 + paused(145)
     expect read_file("a.txt") == two_readings + "120 5.30 0 71e-1 104\n"
-  })
-}
-
-test "without a record, pause is refused" with scenarios {
-  with_tool(() => {
-    expect run_command("", "pause\n")
-      == cut_short("", "line 1: expected 4 numbers with spaces between them, but found 1.")
   })
 }
 
@@ -1274,12 +1065,6 @@ test "a second list is a bad option, even an equal one" with scenarios {
     expect run_command(lists, flat) == CommandResult { exit_code: 2, stderr: "{one_list_only}\n" }
     if each(false, true) { write_file("a.txt", corrected) }
     expect complaint("--record a.txt {lists}") == one_list_only
-  })
-}
-
-test "for any other option, the last value counts" with scenarios {
-  with_tool(() => {
-    expect run_command("--max-rise 0.1 --max-rise 0.5").stdout.contains("by at most 50%.")
   })
 }
 
