@@ -1,13 +1,15 @@
 // These tests run the real main on a simulated machine.
 import io
 import sim
-import extra/tui
 import server/scenarios {
-  CommandResult, DiskFault, HostProcess, becomes_true, check_concurrent, main_host, read_file,
-  remove_file, run_command, power_loss, set_disk_fault, start_command, write_file,
+  CommandResult, DiskFault, HostProcess, check_concurrent, main_host, read_file, remove_file,
+  run_command, power_loss, set_disk_fault, start_command, write_file,
 }
 import ./end_to_end/samples {
   at_120, flat, paused, preamble, readings_of, resumed, settings_line, two_readings, two_summaries,
+}
+import ./end_to_end/technician {
+  backspace, control_c, control_d, line_by_line, paste, press, run_typed, screen, expect_shown,
 }
 import ./model { Blank, Line, Measured, Record, Settings, Slip, Source, Transcript }
 
@@ -36,25 +38,6 @@ pub fn replies(stdout: Str) -> List<Text> {
 
   expect above.lines().filter(line => not line.starts_with("Steps include")).size == 2
   rest.lines().map(line => copy line)
-}
-
-pub fn screen(app: HostProcess) -> Text {
-  var pane = tui.Pane.new(80, 24, 0)
-  _ = pane.push(app.terminal_output().bytes)
-  pane.frame(0).text()
-}
-
-// Waits for the text to appear on the run's screen, or in its output if it has no terminal.
-pub fn wait_for(app: HostProcess, text: Str) {
-  expect becomes_true(1s, () => {
-    shown = if app.terminal_output().is_empty() { app.stdout() } else { screen(app) }
-    shown.contains(text)
-  })
-}
-
-pub fn press(app: HostProcess, keys: Str, expected: Str) {
-  app.type_text(keys)
-  wait_for(app, expected)
 }
 
 test "the steps include the listed temperatures, and the opening says so" with scenarios {
@@ -158,68 +141,6 @@ test "a list that can't be used is a bad option, and makes no record" with scena
     expect run_command(arguments + each("", " --record a.txt"), flat)
       == CommandResult { exit_code: 2, stderr: "advisor: --include {reason} (see --help)\n" }
     expect read_file("a.txt") is none
-  })
-}
-
-// Sends these bytes at once, and leaves time for the replies.
-fn paste(app: HostProcess, bytes: [u8]) {
-  app.type_bytes(bytes)
-
-  // With its output piped, the console pauses for 50 ms before each line.
-  scenarios.wait(1s + 50ms * bytes.count(byte => byte is '\n' | '\r'))
-}
-
-// Sends each paste in turn to a terminal that has no editor, with the output piped.
-fn run_typed(arguments: Str, pastes: [List<u8>]) -> CommandResult {
-  app = start_command("TERM=dumb {arguments}", has_piped_output: true, has_terminal: true)
-  for bytes in pastes { paste(app, bytes) }
-  app.close_input()
-  exit_code = app.wait_for_exit(1s) else panic("it's still running")
-  CommandResult { exit_code, stdout: app.stdout(), stderr: app.stderr() }
-}
-
-fn line_by_line(input: [u8]) -> List<List<u8>> {
-  input.trim_end().split('\n').map(line => concat([line, "\n"]))
-}
-
-test "at a terminal, a refused line is asked for again" with scenarios {
-  input = concat(["0 0 0 1\n2 0 0 1\n\n1 ", [0xff], " 0 1\n1 0 0 l\n1 0 0 1\n"])
-  with_tool(() => {
-    outcome = run_typed("", line_by_line(input))
-    expect outcome.exit_code == 0 and outcome.stderr == ""
-    expect replies(outcome.stdout) == [
-      "Not accepted: the first magnetization can't be zero, since the others are divided by it.",
-      "Type the reading for 20 °C again.",
-      "20 °C: remaining 1.0000, susceptibility 1",
-      "Heat to 70 °C, cool, and measure.",
-      "Not accepted: expected 4 numbers with spaces between them, but found 0.",
-      "Type the reading for 70 °C again.",
-      "Not accepted: y has to be a number, such as -1.5 or 2.4e-6.",
-      "Type the reading for 70 °C again.",
-      "Not accepted: the susceptibility isn't a number.",
-      "Type the reading for 70 °C again.",
-      "70 °C: remaining 0.5000, susceptibility 1",
-      "Heat to 80 °C, cool, and measure.",
-      "Finished by the technician.",
-    ]
-  })
-}
-
-test "a typo at a dumb terminal can be typed again, though the output is piped" with scenarios {
-  with_tool(() => {
-    app = start_command("TERM=dumb", has_piped_output: true, has_terminal: true)
-    paste(app, "6 0 8 100\r5.9 0 7,9 101\r")
-    app.type_text("5.9 0 7.9 101\rdone\r")
-    expect app.wait_for_exit(1s) == 0
-    expect replies(app.stdout()) == [
-      "20 °C: remaining 1.0000, susceptibility 100",
-      "Heat to 70 °C, cool, and measure.",
-      "Not accepted: z has to be a number, such as -1.5 or 2.4e-6.",
-      "Type the reading for 70 °C again.",
-      "70 °C: remaining 0.9860, susceptibility 101",
-      "Heat to 120 °C, cool, and measure.",
-      "Finished by the technician.",
-    ]
   })
 }
 
@@ -389,50 +310,10 @@ test "all that's printed agrees with a plain advisor, for any settings, unit and
   })
 }
 
-const up = "\u{1b}[A"
-const left = "\u{1b}[D"
-const backspace = "\u{7f}"
-const control_c = "\u{3}"
-const control_d = "\u{4}"
-
-test "at a terminal, a bad line stays to be mended, and an earlier one can be recalled"
-    with scenarios {
-  with_tool(() => {
-    app = start_command("", has_terminal: true)
-    wait_for(app, ">")
-    press(app, "3 4 0\r", "expected 4 numbers")
-    press(app, " 100\r", "Heat to 70 °C")
-    press(app, "{up}{backspace}5\r", "70 °C: remaining 1.0000, susceptibility 105")
-    press(app, "{up}{up}0\r", "rose from 100 at 20 °C to 1000 at 120 °C")
-    expect app.wait_for_exit(1s) == 0
-  })
-}
-
-test "a line is checked whole, wherever the cursor is" with scenarios {
-  with_tool(() => {
-    app = start_command("", has_terminal: true)
-    wait_for(app, ">")
-    press(app, "3 4 0 100{left.repeat(each(0..10))}\r", "remaining 1.0000, susceptibility 100")
-    press(app, "3 4 0 100 7{left}{left}\r", "but found 5")
-    expect not screen(app).contains("Not accepted")
-  })
-}
-
-test "Ctrl-C drops the line, and Ctrl-D finishes" with scenarios {
-  with_tool(() => {
-    app = start_command("", has_terminal: true)
-    wait_for(app, ">")
-    press(app, "0 0 0 1\r", "the first magnetization can't be zero")
-    press(app, "{control_c}1 0 0 7\r", "20 °C: remaining 1.0000, susceptibility 7")
-    press(app, control_d, "Finished by the technician.")
-    expect app.wait_for_exit(1s) == 0
-  })
-}
-
 test "readings that are typed ahead are each taken once, and none after a stop" with scenarios {
   with_tool(() => {
     app = start_command("", has_terminal: true)
-    wait_for(app, ">")
+    expect_shown(app, ">")
     press(app, "1 0 0 100\r1 0 0 101\r1 0 0 150\r1 0 0 100\r", "to 150 at 120 °C")
     expect app.wait_for_exit(1s) == 0
     expect screen(app).contains("70 °C: remaining 1.0000, susceptibility 101")
@@ -443,100 +324,11 @@ test "readings that are typed ahead are each taken once, and none after a stop" 
 test "several readings in one marked paste are refused, and none is taken" with scenarios {
   with_tool(() => {
     app = start_command("", has_terminal: true)
-    wait_for(app, ">")
+    expect_shown(app, ">")
     press(app, "\u{1b}[200~1 0 0 100\r1 0 0 150\u{1b}[201~\r", "but found 8")
     press(app, "{control_c}1 0 0 7\r", "20 °C: remaining 1.0000, susceptibility 7")
     press(app, control_d, "Finished by the technician.")
     expect app.wait_for_exit(1s) == 0
-  })
-}
-
-test "a dumb terminal gets plain lines" with scenarios {
-  with_tool(() => {
-    app = start_command("TERM=dumb", has_terminal: true)
-    press(app, "1 0 0\r", "Type the reading for 20 °C again.")
-    press(app, "1 0 0 1\r", "Heat to 70 °C")
-    press(app, "done\r", "Finished by the technician.")
-    expect app.wait_for_exit(1s) == 0
-  })
-}
-
-// Without the editor, the terminal drops the line itself, and sends a signal.
-test "Ctrl-C doesn't end the session at a dumb terminal" with scenarios {
-  with_tool(() => {
-    app = start_command("TERM=dumb", has_terminal: true)
-    press(app, "1 0 0 100\r", "Heat to 70 °C")
-    app.signal(:int)
-    expect app.wait_for_exit(10s) is none
-    press(app, "1 0 0 101\r", "70 °C: remaining 1.0000, susceptibility 101")
-  })
-}
-
-test "Ctrl-C still ends a run whose readings come from a pipe" with scenarios {
-  with_tool(() => {
-    app = start_command("")
-    press(app, "1 0 0 100\n", "Heat to 70 °C")
-    app.signal(:int)
-    expect app.wait_for_exit(1s) == 130
-  })
-}
-
-// The editor asks for pastes to be marked for just as long as it has the terminal in raw mode.
-fn editor_is_open(app: HostProcess) -> Bool {
-  app.terminal_output().split_text("\u{1b}[?2004").last()?.starts_with("h") else false
-}
-
-// Plays `tee`, which takes a moment to copy new output to the terminal. In raw mode a line that it
-// copies wouldn't start at the left margin. Returns how much has been copied.
-fn copy_to_terminal(app: HostProcess, copied: Int) -> Int {
-  for _ in 0..1000 {
-    if app.stdout().size > copied { break }
-    scenarios.wait(1ms)
-  }
-
-  expect app.stdout().size > copied
-  scenarios.wait(20ms)
-  expect not editor_is_open(app)
-  app.stdout().size
-}
-
-test "a proposal that goes through tee reaches the screen before the editor opens" with scenarios {
-  with_tool(() => {
-    app = start_command("", has_piped_output: true, has_terminal: true)
-    expect becomes_true(1s, () => editor_is_open(app))
-    opening = app.stdout().size
-    app.type_text("1 0 0 100\r")
-    _ = copy_to_terminal(app, opening)
-    expect app.stdout().ends_with("Heat to 70 °C, cool, and measure.\n")
-  })
-}
-
-type Entry = reading(Shift, u8) | dropped | mended(Shift, u8)
-type Entries = List<Entry> where it.size <= 6
-
-test "through tee, all output is shown between prompts, and the log is a piped run's" (
-  entries: Entries,
-) with scenarios {
-  with_tool(() => {
-    app = start_command("--max-rise 1", has_piped_output: true, has_terminal: true)
-    var copied = copy_to_terminal(app, 0), accepted = ""
-    for entry in [Entry.reading(9, 255)] + entries {
-      expect becomes_true(1s, () => editor_is_open(app))
-      if entry is :mended(x, _) { paste(app, "{x} 0 5\r") }
-      (keys, line) = match entry {
-        :reading(x, value) => ("{x} 0 5 {value}\r", "{x} 0 5 {value}\n")
-        :mended(x, value) => (" {value}\r", "{x} 0 5 {value}\n")
-        :dropped => ("1 2{control_c}", "")
-      }
-
-      app.type_text(keys)
-      accepted.add(line)
-      if not line.is_empty() { copied = copy_to_terminal(app, copied) }
-    }
-
-    app.type_text(control_d)
-    expect app.wait_for_exit(1s) == 0
-    expect app.stdout() == run_command("--max-rise 1", accepted).stdout
   })
 }
 
@@ -711,7 +503,7 @@ test "in the editor, only a mended line is saved, and pause or Ctrl-D pauses" wi
   with_tool(() => {
     write_file("a.txt", two_readings)
     app = start_command("--record a.txt", has_terminal: true)
-    wait_for(app, ">")
+    expect_shown(app, ">")
     press(app, "5.3 0 7.1 104\r", "Heat to 145 °C")
     press(app, "5 0 6,6 105\r", "z has to be a number")
     press(app, "{control_c}5 0 6.6 105\r", "Heat to 166 °C")
@@ -736,14 +528,14 @@ test "a record is one run's until that's killed, and its removal is noticed" wit
   with_tool(() => {
     write_file("a.txt", two_readings)
     first = start_command("--record a.txt")
-    wait_for(first, "Heat to 120 °C")
+    expect_shown(first, "Heat to 120 °C")
     expect complaint("--record a.txt") == "advisor: a.txt: another run has it open."
     press(first, "5.3 0 7.1 104\n", "Heat to 145 °C")
     first.signal(:kill)
     expect first.wait_for_exit(1s) is not none
 
     third = start_command("--record a.txt")
-    wait_for(third, "Heat to 145 °C")
+    expect_shown(third, "Heat to 145 °C")
     so_far = third.stdout()
     remove_file("a.txt")
     third.type_text("5 0 6.6 105\n")
@@ -769,7 +561,7 @@ test "the next save notices any change to the record, and leaves it so" with sce
   with_tool(() => {
     write_file("a.txt", two_readings)
     app = start_command("--record a.txt")
-    wait_for(app, "Heat to 120 °C")
+    expect_shown(app, "Heat to 120 °C")
     if each(false, true) { press(app, "5.3 0 7.1 104\n", "Heat to 145 °C") }
     so_far = app.stdout()
     interference = each(Interference.all)
@@ -799,7 +591,7 @@ test "a save that fails ends the run with no reply, and leaves the record as it 
   with_tool(() => {
     write_file("a.txt", two_readings)
     app = start_command("--record a.txt")
-    wait_for(app, "Heat to 120 °C")
+    expect_shown(app, "Heat to 120 °C")
     fault = each("no room", "room for a part", "a failed sync")
     match fault {
       "no room" => set_disk_fault(:full)
@@ -1036,7 +828,7 @@ test "the record gets each reading before a refused line, and nothing that waite
 test "in the editor, a refused line in an unmarked paste isn't joined to the next" with scenarios {
   with_tool(() => {
     app = start_command("--record a.txt", has_terminal: true)
-    wait_for(app, ">")
+    expect_shown(app, ">")
     paste(app, "6 0 8 100\r-\r5.3 0 7.1 104{each("\r", "")}")
     expect read_file("a.txt") == "{settings_line}20 {flat}"
     expect screen(app).trim_end().lines().last_items(4).map(line => line.trim()) == [
@@ -1185,43 +977,5 @@ test "however a record was corrected, each listed temperature gets a reading or 
     for listed in settings.include {
       expect stdout.contains("\n{listed} °C: remaining") != named.has(listed)
     }
-  })
-}
-
-// Ctrl-C is a key while the terminal is raw, and otherwise a signal. A real terminal changes
-// between the two for only moments, so here the signal can come at any time.
-type Press = reading | as_a_key | as_a_signal
-type Millis = Int where 0 <= it <= 300
-type Presses = List<(Press, Millis)> where it.size <= 8
-
-test "whenever Ctrl-C comes, the session goes on with all of its readings" (
-  presses: Presses,
-  has_editor: Bool,
-  has_piped_output: Bool,
-) with scenarios {
-  command = if has_editor { "TERM=xterm" } else { "TERM=dumb" }
-  with_tool(() => {
-    app = start_command(command, has_piped_output: has_piped_output, has_terminal: true)
-    paste(app, flat)
-    var accepted = copy flat
-    for (kind, gap) in presses {
-      match kind {
-        :reading => {
-          app.type_text(flat)
-          accepted.add(flat)
-        }
-        :as_a_key if has_editor => app.type_text("1 2{control_c}")
-        :as_a_key | :as_a_signal => app.signal(:int)
-      }
-
-      scenarios.wait(1ms * gap)
-    }
-
-    // A signal that's been noticed can end a program as much as 5 s later.
-    expect app.wait_for_exit(10s) is none
-    app.type_text("done\r")
-    expect app.wait_for_exit(1s) == 0
-    expect app.stdout().count("remaining") == accepted.count("\n")
-    expect run_command("", accepted).stdout.lines().all(line => app.stdout().contains(line))
   })
 }

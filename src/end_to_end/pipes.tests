@@ -1,6 +1,7 @@
 // Readings that come from a pipe or a file, where nobody can put a refused line right.
 import server/scenarios { CommandResult, run_command, start_command }
-import /src/main { printed, replies, screen, with_tool }
+import /src/main { printed, replies, with_tool }
+import ./technician { screen }
 
 test "done or the end of the input finishes the session" with scenarios {
   with_tool(() => {
