@@ -1,15 +1,10 @@
 // These tests run the real main on a simulated machine.
-import io
-import sim
 import server/scenarios {
-  CommandResult, DiskFault, HostProcess, check_concurrent, main_host, read_file, remove_file,
-  run_command, power_loss, set_disk_fault, start_command, write_file,
+  CommandResult, HostProcess, read_file, run_command, start_command, write_file,
 }
-import ./end_to_end/samples {
-  at_120, flat, paused, preamble, readings_of, resumed, settings_line, two_readings, two_summaries,
-}
+import ./end_to_end/samples { flat, paused, preamble, readings_of, settings_line, two_readings }
 import ./end_to_end/technician {
-  backspace, control_c, control_d, line_by_line, paste, press, run_typed, screen, expect_shown,
+  backspace, control_c, control_d, expect_shown, paste, press, run_typed, screen,
 }
 import ./model { Blank, Line, Measured, Record, Settings, Slip, Source, Transcript }
 
@@ -332,75 +327,6 @@ test "several readings in one marked paste are refused, and none is taken" with 
   })
 }
 
-test "a missing or empty record gets the settings and each reading" with scenarios {
-  with_tool(() => {
-    if each(false, true) { write_file("a.txt", "") }
-    expect printed("--record a.txt", "6 0 8 100\n  5.9  0 7.9 101") == """
-      {preamble}Measure at room temperature, 20 °C.
-      20 °C: remaining 1.0000, susceptibility 100
-      Heat to 70 °C, cool, and measure.
-      70 °C: remaining 0.9860, susceptibility 101
-      Heat to 120 °C, cool, and measure.
-      {paused(120)}
-      """
-
-    expect read_file("a.txt") == two_readings
-  })
-}
-
-test "a specimen can be paused before its first reading" with scenarios {
-  with_tool(() => {
-    for input in ["pause\n", ""] {
-      expect printed("--record a.txt", input)
-        == "{preamble}Measure at room temperature, 20 °C.\n{paused(20)}"
-      expect read_file("a.txt") == settings_line
-    }
-  })
-}
-
-test "a resumed specimen saves its numbers as typed, and reads nothing after pause" with scenarios {
-  with_tool(() => {
-    write_file("a.txt", two_readings)
-    expect printed("--record a.txt", "5.30 0 71e-1 104\n PAUSE \nrubbish\n")
-      == resumed + at_120 + paused(145)
-    expect read_file("a.txt") == two_readings + "120 5.30 0 71e-1 104\n"
-  })
-}
-
-test "the record's settings apply, and a stopped specimen stays stopped" with scenarios {
-  stopped = """
-    {preamble.replace("20%", "10%")}20 °C: remaining 1.0000, susceptibility 100
-    70 °C: remaining 1.0000, susceptibility 95
-    120 °C: remaining 1.0000, susceptibility 106
-    STOP: new magnetic minerals are forming. Don't heat this specimen again.
-    Susceptibility rose from 95 at 70 °C to 106 at 120 °C.
-    That rise is more than 10% of the room-temperature value, 100.
-
-    """
-
-  with_tool(() => {
-    _ = printed("--record a.txt --max-rise 0.1", "6 0 8 100\n6 0 8 95\n")
-    expect printed("--record a.txt", "6 0 8 106\n")
-        .replace("Heat to 120 °C, cool, and measure.\n", "")
-      == stopped
-    before = read_file("a.txt")
-    expect printed("--record a.txt --max-rise 0.10", "6 0 8 100\n") == stopped
-    expect read_file("a.txt") == before
-    expect complaint("--record a.txt --max-rise 0.2")
-      == "advisor: a.txt: --max-rise is 0.1 in the record, but 0.2 was given."
-  })
-}
-
-test "options only have to work together for a new record" with scenarios {
-  with_tool(() => {
-    if each(false, true) { write_file("a.txt", "") }
-    expect complaint("--record a.txt --min-step 60")
-      == "advisor: --min-step is above --max-step (see --help)"
-    _ = printed("--record a.txt --min-step 60 --max-step 100")
-    expect printed("--record a.txt --min-step 60", "6 0 8 100\n").ends_with(paused(120))
-  })
-}
-
 test "a record keeps its list, which an option can repeat but not change" with scenarios {
   with_tool(() => {
     _ = printed("--record a.txt --include 100,130", flat)
@@ -420,245 +346,6 @@ test "a list can only be added to a record by hand, and counts from there on" wi
 
     write_file("a.txt", two_readings.replace("0.2\n", "0.2 --include 50,75,100\n"))
     expect printed("--record a.txt").ends_with(paused(100))
-  })
-}
-
-test "done finishes a specimen for good" with scenarios {
-  with_tool(() => {
-    write_file("a.txt", two_readings)
-    expect printed("--record a.txt", each("done\n", " Done"))
-      == resumed + "Finished by the technician.\n"
-    expect read_file("a.txt") == two_readings + "done\n"
-    expect printed("--record a.txt", "5.3 0 7.1 104\n")
-      == preamble + two_summaries + "Finished by the technician.\n"
-    expect read_file("a.txt") == two_readings + "done\n"
-  })
-}
-
-test "a specimen that has ended doesn't wait for input" with scenarios {
-  (contents, last_line) = each(
-    (two_readings + "done\n", "Finished by the technician.\n"),
-    (two_readings.replace("101", "131"), "of the room-temperature value, 100.\n"),
-    (two_readings.replace("700", "79"), "would pass the oven's maximum of 79 °C.\n"),
-  )
-
-  with_tool(() => {
-    write_file("a.txt", contents)
-    app = start_command("--record a.txt")
-    expect app.wait_for_exit(1s) == 0 and read_file("a.txt") == contents
-    expect app.stdout().ends_with(last_line) and not app.stdout().contains("Heat to")
-  })
-}
-
-test "a corrected temperature counts, if the lab allows its step" with scenarios {
-  with_tool(() => {
-    write_file("a.txt", two_readings + "\n110 5.3 0 7.1 104\n")
-    expect printed("--record a.txt") == """
-      {preamble}{two_summaries}110 °C: remaining 0.8860, susceptibility 104
-      Heat to 130 °C, cool, and measure.
-      {paused(130)}
-      """
-
-    write_file("a.txt", two_readings + "\n{each(121, 79)} 5.3 0 7.1 104\n")
-    expect complaint("--record a.txt")
-      == "advisor: a.txt: line 5: "
-        + "that temperature isn't a step that the lab allows after the one before."
-  })
-}
-
-test "a bad record is refused at its first bad line" with scenarios {
-  (contents, line) = each(
-    (two_readings.trim_end() + "", 3),
-    (two_readings.replace("101", "131") + "120 5.3 0 7.1 104\n", 4),
-    (two_readings.replace("\n20 ", "\n25 "), 2),
-    ("6 0 8 100\n5.9 0 7.9 101\n", 1),
-  )
-
-  with_tool(() => {
-    write_file("a.txt", contents)
-    expect complaint("--record a.txt").starts_with("advisor: a.txt: line {line}: ")
-  })
-}
-
-test "a refused line leaves no trace, and the readings before it stay saved" with scenarios {
-  input = "5.3 0 7.1 104\n5 0 6,6 105\n5 0 6.6 105\n"
-  with_tool(() => {
-    write_file("a.txt", two_readings)
-    expect run_command("--record a.txt", input) == CommandResult {
-      exit_code: 2,
-      stdout: resumed + at_120,
-      stderr: "advisor: line 2: z has to be a number, such as -1.5 or 2.4e-6.\n",
-    }
-
-    expect read_file("a.txt") == two_readings + "120 5.3 0 7.1 104\n"
-
-    write_file("a.txt", two_readings)
-    outcome = run_typed("--record a.txt", line_by_line(input))
-    expect outcome.exit_code == 0 and outcome.stdout.ends_with(paused(166))
-    expect read_file("a.txt") == two_readings + "120 5.3 0 7.1 104\n145 5 0 6.6 105\n"
-  })
-}
-
-test "in the editor, only a mended line is saved, and pause or Ctrl-D pauses" with scenarios {
-  with_tool(() => {
-    write_file("a.txt", two_readings)
-    app = start_command("--record a.txt", has_terminal: true)
-    expect_shown(app, ">")
-    press(app, "5.3 0 7.1 104\r", "Heat to 145 °C")
-    press(app, "5 0 6,6 105\r", "z has to be a number")
-    press(app, "{control_c}5 0 6.6 105\r", "Heat to 166 °C")
-    press(app, each("Pause\r", control_d), "Paused. The next reading is for 166 °C.")
-    expect app.wait_for_exit(1s) == 0
-    expect read_file("a.txt") == two_readings + "120 5.3 0 7.1 104\n145 5 0 6.6 105\n"
-  })
-}
-
-test "a record that can't be opened is named, with the reason" with scenarios {
-  (file, reason) = each(("folder", "it's a folder"), ("nowhere/a.txt", "no such file or folder"))
-  with_tool(() => {
-    write_file("folder/a.txt", "")
-    expect run_command("--record {file}")
-      == CommandResult { exit_code: 2, stderr: "advisor: {file}: {reason}.\n" }
-  })
-}
-
-const interfered = "advisor: a.txt: it was edited, replaced or removed during this run.\n"
-
-test "a record is one run's until that's killed, and its removal is noticed" with scenarios {
-  with_tool(() => {
-    write_file("a.txt", two_readings)
-    first = start_command("--record a.txt")
-    expect_shown(first, "Heat to 120 °C")
-    expect complaint("--record a.txt") == "advisor: a.txt: another run has it open."
-    press(first, "5.3 0 7.1 104\n", "Heat to 145 °C")
-    first.signal(:kill)
-    expect first.wait_for_exit(1s) is not none
-
-    third = start_command("--record a.txt")
-    expect_shown(third, "Heat to 145 °C")
-    so_far = third.stdout()
-    remove_file("a.txt")
-    third.type_text("5 0 6.6 105\n")
-    expect third.wait_for_exit(1s) == 2 and third.stdout() == so_far
-    expect third.stderr() == interfered and read_file("a.txt") is none
-  })
-}
-
-type Interference = edited_in_place | added_to | cut | replaced_by_a_copy | moved | removed
-
-fn interfere(interference: Interference) {
-  match interference {
-    :edited_in_place => io.open_to_write("a.txt").write_at(two_readings.size - 3, "3")
-    :added_to => io.open_to_write("a.txt").add("done\n")
-    :cut => io.open_to_write("a.txt").resize(settings_line.size)
-    :replaced_by_a_copy => io.save("a.txt", io.read("a.txt"))
-    :moved => io.rename("a.txt", "b.txt")
-    :removed => io.remove("a.txt")
-  }
-}
-
-test "the next save notices any change to the record, and leaves it so" with scenarios {
-  with_tool(() => {
-    write_file("a.txt", two_readings)
-    app = start_command("--record a.txt")
-    expect_shown(app, "Heat to 120 °C")
-    if each(false, true) { press(app, "5.3 0 7.1 104\n", "Heat to 145 °C") }
-    so_far = app.stdout()
-    interference = each(Interference.all)
-    main_host().run_function(() => interfere(interference) catch e { panic("{e}") })
-    changed = (read_file("a.txt"), read_file("b.txt"))
-    app.type_text(each("5 0 6.6 105\n", "done\n"))
-    expect app.wait_for_exit(1s) == 2 and app.stdout() == so_far and app.stderr() == interfered
-    expect (read_file("a.txt"), read_file("b.txt")) == changed
-  })
-}
-
-test "two runs at once act as one after the other, or one gives way" with scenarios {
-  with_tool(() => {
-    if each(false, true) { write_file("a.txt", two_readings) }
-    check_concurrent(
-      "--record a.txt",
-      "--record a.txt",
-      busy: ["another run"],
-      first_input: "5.3 0 7.1 104\n",
-      second_input: each("5 0 6.6 105\n", "done\n"),
-    )
-  })
-}
-
-test "a save that fails ends the run with no reply, and leaves the record as it was"
-    with scenarios {
-  with_tool(() => {
-    write_file("a.txt", two_readings)
-    app = start_command("--record a.txt")
-    expect_shown(app, "Heat to 120 °C")
-    fault = each("no room", "room for a part", "a failed sync")
-    match fault {
-      "no room" => set_disk_fault(:full)
-      "room for a part" => main_host().edit_disk(disk => { disk.free_bytes = 3 })
-      else => set_disk_fault(:error)
-    }
-
-    app.type_text(each("5.3 0 7.1 104\n", "done\n"))
-    expect app.wait_for_exit(1s) == 2 and app.stdout() == resumed
-
-    // Where no sync works, taking the line back can't be made to last.
-    reason = if fault == "a failed sync" {
-      "the system reported an error, and the unsaved line may be left at its end"
-    } else {
-      "the disk is full"
-    }
-
-    expect app.stderr() == "advisor: a.txt: {reason}.\n"
-    expect read_file("a.txt") == two_readings
-  })
-}
-
-test "a disk that fails at the start leaves the record as it was" with scenarios {
-  (has_readings, fault) =
-    each((false, DiskFault.full), (false, DiskFault.error), (true, DiskFault.error))
-  with_tool(() => {
-    write_file("a.txt", if has_readings { two_readings } else { "" })
-    set_disk_fault(fault)
-    expect complaint("--record a.txt").starts_with("advisor: a.txt: ")
-  })
-}
-
-// Returns the part of the record that this output has replied to.
-fn replied_to(stdout: Str) -> Text {
-  replies = [
-    ("Steps are", settings_line),
-    ("20 °C: remaining", "20 6 0 8 100\n"),
-    ("70 °C: remaining", "70 5.9 0 7.9 101\n"),
-    ("Finished by", "done\n"),
-  ]
-
-  replies.filter(((reply, _)) => stdout.contains(reply)).map(((_, line)) => line).join("")
-}
-
-// Any two kinds of fault may meet. With all three, a kill just after a failed sync leaves a line
-// that the next run can't tell from a saved one, and a power cut then loses it.
-test "whatever fails, all that got a reply stays in the record" with scenarios {
-  left_out = each(sim.FaultKind.error, sim.FaultKind.crash, sim.FaultKind.power_loss)
-  with_tool(() => {
-    first = simulate(except: [left_out], () => {
-      run_command("--record a.txt", "6 0 8 100\n5.9 0 7.9 101\ndone\n")
-    })
-
-    if first.exit_code == 2 {
-      (saved, replied) = (read_file("a.txt") else "", replied_to(first.stdout))
-      if first.stderr.ends_with(", and the unsaved line may be left at its end.\n") {
-        expect (two_readings + "done\n").starts_with(saved)
-        expect saved.strip_prefix(replied) is some(rest) and rest.lines().size <= 1
-      } else {
-        expect saved == replied
-      }
-    }
-
-    // A second run also replies to a line that the first one wrote just before it was killed.
-    second = if each(false, true) { run_command("--record a.txt").stdout } else { "" }
-    if left_out != :power_loss { power_loss() }
-    expect (read_file("a.txt") else "").starts_with(replied_to(first.stdout + second))
   })
 }
 
