@@ -2,11 +2,12 @@
 import server/scenarios {
   CommandResult, HostProcess, read_file, run_command, start_command, write_file,
 }
+import ./end_to_end/drawn { DrawnLab, Few, Span, record_text, settings_of }
 import ./end_to_end/samples { flat, paused, preamble, readings_of, settings_line, two_readings }
 import ./end_to_end/technician {
-  backspace, control_c, control_d, expect_shown, paste, press, run_typed, screen,
+  backspace, control_c, control_d, expect_shown, paste, press, screen,
 }
-import ./model { Blank, Line, Measured, Record, Settings, Slip, Source, Transcript }
+import ./model { Record }
 
 pub fn with_tool(scene: fn()) { scenarios.run(main, autostart: false, scene) }
 
@@ -139,172 +140,6 @@ test "a list that can't be used is a bad option, and makes no record" with scena
   })
 }
 
-type Span = Int where 0 <= it <= 200
-type Millionths = Int where 0 <= it <= 1_000_000
-type Millions = Int where -3 <= it <= 900
-type Exponent = Int where -300 <= it <= 300
-type Shift = Int where -12 <= it <= 12
-
-data DrawnLab {
-  room: Span,
-  least: Span,
-  spread: Span,
-  headroom: Span,
-  millionths: Millionths,
-  gaps: List<Gap>?,
-}
-
-// From one listed temperature to the next, there are so many smallest steps and a few degrees more.
-data Gap { steps: Few, extra: Span }
-data Heating { movement: Movement, trend: Trend, follows: Stray? }
-type Stray = slip(Slip) | blank(Blank)
-type Movement = holds | drifts(Shift, Shift, Shift) | collapses
-type Trend = steady | dips(u16) | back_to_the_lowest | creeps | rises_by_the_limit
-type Ending = end_of_input | done | rises_too_far
-
-fn settings_of(drawn: DrawnLab) -> Settings {
-  min_step = drawn.least + 1
-  var settings = Settings {
-    room: drawn.room,
-    oven_max: drawn.room + min_step + 13 * drawn.headroom,
-    min_step,
-    max_step: min_step + drawn.spread,
-    millionths: drawn.millionths,
-  }
-
-  for gap in drawn.gaps else [] {
-    degrees = gap.steps * min_step + gap.extra
-    listed = (settings.include.last() else settings.room) + degrees
-    if degrees > 0 and listed <= settings.oven_max and model.adds_up(settings, degrees) {
-      settings.include.push(listed)
-    }
-  }
-
-  settings
-}
-
-// The components stay odd and from -89 to 99, and the first squared length has no square factor.
-// That makes each ratio of lengths 0, 1 or irrational, so no rounding is a tie, and the model's
-// answer is the only right one.
-fn lines_of(millionths: Int, millions: Int, heatings: [Heating], ending: Ending) -> List<Line> {
-  first = Measured { x: 99, y: 97, z: 95, susceptibility: millions * 1_000_000 }
-  allowed = millions.abs() * millionths
-  var lines: List<Line> = [:measured(first)], last = first, lowest = first.susceptibility
-  for heating in heatings {
-    (x, y, z) = match heating.movement {
-      :holds => (last.x, last.y, last.z)
-      :drifts(a, b, c) => (shifted(last.x, a), shifted(last.y, b), shifted(last.z, c))
-      :collapses => (1, -1, 1)
-    }
-
-    susceptibility = match heating.trend {
-      :steady => last.susceptibility
-      :dips(amount) => last.susceptibility - amount
-      :back_to_the_lowest => lowest
-      :creeps => last.susceptibility + allowed * 2 / 5
-      :rises_by_the_limit => lowest + allowed
-    }
-
-    lowest = min(lowest, susceptibility)
-    last = Measured { x, y, z, susceptibility }
-    if heating.follows is some(stray) and stray is not :slip(:too_faint | :zero) {
-      lines.push(line_of(stray))
-    }
-
-    lines.push(:measured(last))
-  }
-
-  // A good reading and a bad one follow the end, and have to be ignored.
-  ignored: List<Line> = [:measured(first), :slip(:letter)]
-  too_far = lowest + allowed + 1
-  match ending {
-    :end_of_input => lines
-    :done => lines + [:done] + ignored
-    :rises_too_far => lines + [:measured(Measured { ..last, susceptibility: too_far })] + ignored
-  }
-}
-
-fn line_of(stray: Stray) -> Line {
-  match stray {
-    :slip(slip) => :slip(slip)
-    :blank(blank) => :blank(blank)
-  }
-}
-
-fn shifted(component: Int, shift: Shift) -> Int { (component + 2 * shift).clamp(-89, 99) }
-
-fn typed(line: Line, exponent: Int) -> Text {
-  match line {
-    :measured(m) => "{m.x}e{exponent} {m.y}e{exponent} {m.z}e{exponent} {m.susceptibility}\n"
-    :slip(slip) => "{slip.typed}\n"
-    :blank(blank) => "{blank.typed}\n"
-    :pause => "pause\n"
-    :done => "done\n"
-    :wait => ""
-  }
-}
-
-fn all_typed(lines: [Line], exponent: Int) -> Text {
-  lines.map(line => typed(line, exponent)).join("")
-}
-
-fn waiting_at_each_refusal(lines: [Line]) -> List<Line> {
-  lines.flat_map(line => if line is :slip(_) | :blank(_) { [line, Line.wait] } else { [line] })
-}
-
-fn options(settings: Settings) -> Text {
-  list = settings.include.map(listed => "{listed}").join(",")
-  include = if list.is_empty() { "" } else { " --include {list}" }
-  "--room {settings.room} --oven-max {settings.oven_max} --min-step {settings.min_step} "
-    + "--max-step {settings.max_step} --max-rise {settings.millionths}e-6{include}"
-}
-
-fn expect_plain_advice(settings: Settings, exponent: Int, source: Source, lines: [Line]) {
-  expect_printed(
-    model.transcript(settings, source, lines),
-    options(settings),
-    exponent,
-    source,
-    lines,
-  )
-}
-
-fn expect_printed(plain: Transcript, arguments: Str, exponent: Int, source: Source, lines: [Line]) {
-  stdout = plain.printed.join("\n") + "\n"
-  expected = match plain.complaint {
-    some(complaint) => CommandResult { exit_code: 2, stdout, stderr: "{complaint}\n" }
-    none => CommandResult { stdout }
-  }
-
-  pastes =
-    lines.split_where(line => line is :wait).map(part => copy all_typed(part, exponent).bytes)
-  match source {
-    :terminal => expect run_typed(arguments, pastes) == expected
-    :pipe => expect run_command(arguments, all_typed(lines, exponent)) == expected
-  }
-}
-
-test "all that's printed agrees with a plain advisor, for any settings, unit and source" (
-  drawn: DrawnLab,
-  millions: Millions,
-  exponent: Exponent,
-  first_stray: Stray?,
-  heatings: List<Heating>,
-  ending: Ending,
-) with scenarios {
-  settings = settings_of(drawn)
-  var lines = lines_of(settings.millionths, millions, heatings, ending)
-  if first_stray is some(stray) { lines.insert(0, line_of(stray)) }
-  with_tool(() => {
-    expect_plain_advice(settings, exponent, :terminal, waiting_at_each_refusal(lines))
-    expect_plain_advice(settings, exponent, :terminal, lines)
-    expect_plain_advice(settings, exponent, :pipe, lines)
-
-    // A slip cuts a piped run short, so the long ones are those without any.
-    expect_plain_advice(settings, exponent, :pipe, lines.filter(line => line is not :slip(_)))
-  })
-}
-
 test "readings that are typed ahead are each taken once, and none after a stop" with scenarios {
   with_tool(() => {
     app = start_command("", has_terminal: true)
@@ -346,65 +181,6 @@ test "a list can only be added to a record by hand, and counts from there on" wi
 
     write_file("a.txt", two_readings.replace("0.2\n", "0.2 --include 50,75,100\n"))
     expect printed("--record a.txt").ends_with(paused(100))
-  })
-}
-
-// One run on a record, which gets the next few lines. Afterwards, the technician may correct the
-// last step to this many degrees more than the smallest.
-data Day {
-  line_count: Few,
-  source: Source,
-  waits: Bool,
-  says_pause: Bool,
-  has_options: Bool,
-  correction: Span?,
-}
-
-type Few = Int where 0 <= it <= 5
-type Days = List<Day> where it.size <= 6
-
-fn record_text(settings: Settings, exponent: Int, record: Record) -> Text {
-  fraction = "{settings.millionths / 1_000_000}.{(settings.millionths % 1_000_000).zero_pad(6)}"
-  var text = "settings "
-    + options(settings).replace("{settings.millionths}e-6", fraction.without_trailing_zeros())
-    + "\n"
-  for row in record.rows {
-    text.add("{row.temperature} {typed(:measured(row.measured), exponent)}")
-  }
-
-  if record.is_done { text + "done\n" } else { text }
-}
-
-test "each day's output and record agree with a plain advisor's, through pauses and corrections" (
-  drawn: DrawnLab,
-  millions: Millions,
-  exponent: Exponent,
-  heatings: List<Heating>,
-  ending: Ending,
-  days: Days,
-) with scenarios {
-  settings = settings_of(drawn)
-  lines = lines_of(settings.millionths, millions, heatings, ending)
-  with_tool(() => {
-    var record = Record {}, used = 0
-    for index, day in days {
-      var today = copy lines[used..].first_items(day.line_count)
-      used += today.size
-      if day.source == :terminal and day.waits { today = waiting_at_each_refusal(today) }
-      if day.says_pause { today += [Line.pause, Line.done] }
-      arguments = if index == 0 or day.has_options { options(settings) } else { "" }
-      plain = model.run(settings, day.source, today, edit record)
-      expect_printed(plain, "--record a.txt {arguments}", exponent, day.source, today)
-      expect read_file("a.txt") == record_text(settings, exponent, record)
-
-      if day.correction is some(extra) and record.rows.size >= 2 and not record.is_done {
-        last = record.rows.size - 1
-        step = min(settings.min_step + extra, settings.max_step)
-        record.rows[last].temperature =
-          min(record.rows[last - 1].temperature + step, settings.oven_max)
-        write_file("a.txt", record_text(settings, exponent, record))
-      }
-    }
   })
 }
 
