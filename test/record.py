@@ -71,6 +71,14 @@ code, printed, complaint = run(
 assert code == 2 and printed.endswith("Heat to 120 °C, cool, and measure.\n")
 assert complaint == "advisor: a.txt: it's too large.\n" and RECORD.read_text() == START
 
+# Readings are saved even if their replies can't be written.
+RECORD.unlink()
+with open("/dev/full", "w") as full:
+    ended = subprocess.run(
+        COMMAND, input="6 0 8 100\n5.9 0 7.9 101\n", timeout=PATIENCE, **{**STREAMS, "stdout": full}
+    )
+assert ended.returncode == 101 and RECORD.read_text() == START
+
 # Far more steps than any oven has room for.
 lines = ["settings --room 0 --oven-max 200100 --min-step 1 --max-step 1 --max-rise 0.2\n"]
 lines += [f"{temperature} 1 2 3 100\n" for temperature in range(200_101)]

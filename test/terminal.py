@@ -39,7 +39,7 @@ class Terminal:
         self.pid, self.fd = pty.fork()
         if self.pid == 0:
             signal.signal(signal.SIGINT, signal.SIG_DFL)
-            os.execvpe("sh", ["sh", "-c", f"trap : INT; {command}"], {**os.environ, "TERM": term})
+            os.execvpe("sh", ["sh", "-c", f"trap : INT TERM; {command}"], {**os.environ, "TERM": term})
         os.set_blocking(self.fd, False)
 
     def wait_until(self, is_met, seconds=PATIENCE):
@@ -129,14 +129,29 @@ def hammer_control_c(terminal):
     terminal.expect("170 °C: remaining 1.0000, susceptibility 100")
 
 
+# The shell catches the signal, and outlives the program so that the terminal stays open.
+def terminate_in_mid_line(terminal):
+    terminal.type("6 0 8 100\r")
+    terminal.expect("Heat to 70 °C")
+    terminal.type("5.9 0")
+    terminal.wait(1)
+    assert terminal.editor_is_open(), "the editor isn't open"
+    os.killpg(terminal.pid, signal.SIGTERM)
+    terminal.expect("exit code 143")
+    modes = termios.tcgetattr(terminal.fd)[3]
+    assert modes & termios.ECHO and modes & termios.ICANON, "the terminal is still raw"
+    with open("a.txt") as record:
+        assert record.readlines()[1:] == ["20 6 0 8 100\n"], "the record is wrong"
+
+
 # Returns 1 if the session fails, and else 0.
-def failures_of(name, term, redirection, session):
-    terminal = Terminal(term, f'"$PROGRAM" {redirection}')
+def failures_of(name, term, rest_of_command, session):
+    terminal = Terminal(term, f'"$PROGRAM" {rest_of_command}')
     try:
         session(terminal)
         return 0
     except (AssertionError, OSError) as problem:
-        print(f"TERM={term} advisor {redirection}: {name}: {problem}")
+        print(f"TERM={term} advisor {rest_of_command}: {name}: {problem}")
         return 1
     finally:
         terminal.close()
@@ -148,5 +163,8 @@ for start in STARTS:
     failures += failures_of("pastes", *start, lambda terminal: play(terminal, paste_typos))
 for redirection in ["", "2>&1 | tee -i log"]:
     failures += failures_of("bunched Ctrl-C", "xterm", redirection, hammer_control_c)
+failures += failures_of(
+    "SIGTERM", "xterm", '--record a.txt; echo "exit code $?"; read line', terminate_in_mid_line
+)
 
 sys.exit(1 if failures else 0)

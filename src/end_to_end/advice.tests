@@ -26,6 +26,22 @@ test "a specimen goes up to the oven's maximum" with scenarios {
   })
 }
 
+test "a magnetization that grows or vanishes is reported so, and the steps go on" with scenarios {
+  with_tool(() => {
+    expect replies(printed("", "6 0 8 100\n6.6 0 8.8 100\n0 0 0 100\n0 0 0 100\n")) == [
+      "20 °C: remaining 1.0000, susceptibility 100",
+      "Heat to 70 °C, cool, and measure.",
+      "70 °C: remaining 1.1000, susceptibility 100",
+      "Heat to 95 °C, cool, and measure.",
+      "95 °C: remaining 0.0000, susceptibility 100",
+      "Heat to 105 °C, cool, and measure.",
+      "105 °C: remaining 0.0000, susceptibility 100",
+      "Heat to 155 °C, cool, and measure.",
+      "Finished by the technician.",
+    ]
+  })
+}
+
 test "a jump stops the specimen, says why, and nothing follows" with scenarios {
   with_tool(() => {
     expect replies(printed("", "3 4 0 100\n3 4 0 90\n0 0 1 115\n0 0 1 100\n")) == [

@@ -42,6 +42,15 @@ test "several readings in one marked paste are refused, and none is taken" with 
   })
 }
 
+test "a tab in a marked paste separates numbers, but the Tab key types nothing" with scenarios {
+  with_tool(() => {
+    app = start_command("", has_terminal: true)
+    expect_shown(app, ">")
+    press(app, "\u{1b}[200~6\t0\t8\t100\u{1b}[201~\r", "Heat to 70 °C, cool, and measure.")
+    press(app, "5.9 0 7.\t9 101\r", "70 °C: remaining 0.9860, susceptibility 101")
+  })
+}
+
 // Refused lines in unmarked pastes
 
 test "at a dumb terminal, a typo in a paste doesn't hide a stop" with scenarios {
@@ -87,6 +96,26 @@ test "in the editor, a refused line in an unmarked paste isn't joined to the nex
     press(app, "{backspace}5.9 0 7.9 101\r", "Heat to 120 °C, cool, and measure.")
     expect screen(app).contains("70 °C: remaining 0.9860, susceptibility 101")
     expect read_file("a.txt") == two_readings
+  })
+}
+
+test "a paste with CR LF line ends has blank lines, so only its first reading is taken"
+    with scenarios {
+  with_tool(() => {
+    app = start_command("TERM={each("dumb", "xterm")} --record a.txt", has_terminal: true)
+    paste(app, "6 0 8 100\r\n5.9 0 7.9 101\r\n5.3 0 7.1 104\r\n")
+    after_proposal = screen(app).cut_text("Heat to 70 °C").1 else panic("there's no proposal")
+    expect after_proposal.contains("but found 0") and after_proposal.contains(thrown_away)
+    expect read_file("a.txt") == "{settings_line}20 {flat}" and app.wait_for_exit(10s) is none
+  })
+}
+
+test "a pause behind a refused line is thrown away too" with scenarios {
+  with_tool(() => {
+    app = start_command("TERM={each("dumb", "xterm")} --record a.txt", has_terminal: true)
+    paste(app, "6 0 8 100\r-\rpause\r")
+    expect app.wait_for_exit(10s) is none
+    expect screen(app).contains(thrown_away) and not screen(app).contains("Paused")
   })
 }
 

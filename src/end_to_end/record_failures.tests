@@ -5,8 +5,8 @@ import server/scenarios {
   CommandResult, DiskFault, check_concurrent, main_host, power_loss, read_file, remove_file,
   run_command, set_disk_fault, start_command, write_file,
 }
-import /src/main { complaint, with_tool }
-import ./samples { resumed, settings_line, two_readings }
+import /src/main { complaint, printed, with_tool }
+import ./samples { flat, preamble, resumed, settings_line, two_readings }
 import ./technician { expect_shown, press }
 
 test "a record that can't be opened is named, with the reason" with scenarios {
@@ -68,6 +68,27 @@ test "the next save notices any change to the record, and leaves it so" with sce
     app.type_text(each("5 0 6.6 105\n", "done\n"))
     expect app.wait_for_exit(1s) == 2 and app.stdout() == so_far and app.stderr() == interfered
     expect (read_file("a.txt"), read_file("b.txt")) == changed
+  })
+}
+
+test "a failed save withholds a stop, until that reading is typed again" with scenarios {
+  with_tool(() => {
+    app = start_command("--record a.txt")
+    press(app, flat, "Heat to 70 °C")
+    main_host().run_function(() => io.open_to_write("a.txt").add("\n") catch e { panic("{e}") })
+    app.type_text("6 0 8 131\n")
+    expect app.wait_for_exit(1s) == 2 and app.stderr() == interfered
+    expect not app.stdout().contains("STOP")
+
+    expect printed("--record a.txt", "6 0 8 131\n") == """
+      {preamble}20 °C: remaining 1.0000, susceptibility 100
+      Heat to 70 °C, cool, and measure.
+      70 °C: remaining 1.0000, susceptibility 131
+      STOP: new magnetic minerals are forming. Don't heat this specimen again.
+      Susceptibility rose from 100 at 20 °C to 131 at 70 °C.
+      That rise is more than 20% of the room-temperature value, 100.
+
+      """
   })
 }
 

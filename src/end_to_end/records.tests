@@ -1,7 +1,9 @@
 // Saving a record, pausing, and resuming from it. record_failures.tests has what can go wrong.
 import server/scenarios { CommandResult, read_file, run_command, start_command, write_file }
 import /src/main { complaint, printed, with_tool }
-import ./samples { at_120, paused, preamble, resumed, settings_line, two_readings, two_summaries }
+import ./samples {
+  at_120, flat, paused, preamble, resumed, settings_line, two_readings, two_summaries,
+}
 import ./technician { control_c, control_d, expect_shown, line_by_line, press, run_typed }
 
 // Saving and pausing
@@ -29,6 +31,15 @@ test "a specimen can be paused before its first reading" with scenarios {
         == "{preamble}Measure at room temperature, 20 °C.\n{paused(20)}"
       expect read_file("a.txt") == settings_line
     }
+  })
+}
+
+test "the end of the input only pauses a specimen, however far it has got" with scenarios {
+  with_tool(() => {
+    expect printed("--record a.txt", flat.repeat(12)).ends_with("\n{paused(620)}")
+    saved = read_file("a.txt") else panic("there's no record")
+    expect saved.ends_with("\n570 {flat}") and not saved.contains("done")
+    expect printed("--record a.txt", flat).ends_with("\n{paused(670)}")
   })
 }
 

@@ -1,7 +1,8 @@
 // Typing at a terminal, with the line editor and without it. pastes.tests and control_c.tests have
 // the rest.
-import server/scenarios { HostProcess, becomes_true, run_command, start_command }
+import server/scenarios { HostProcess, becomes_true, read_file, run_command, start_command }
 import /src/main { replies, with_tool }
+import ./samples { flat, settings_line }
 import ./technician {
   backspace, control_c, control_d, left, line_by_line, paste, press, run_typed, screen, up,
   expect_shown,
@@ -29,6 +30,21 @@ test "a line is checked whole, wherever the cursor is" with scenarios {
     press(app, "3 4 0 100{left.repeat(each(0..10))}\r", "remaining 1.0000, susceptibility 100")
     press(app, "3 4 0 100 7{left}{left}\r", "but found 5")
     expect not screen(app).contains("Not accepted")
+  })
+}
+
+// test/terminal.py checks that the terminal gets its modes back.
+test "SIGTERM saves no unfinished line, and the next run has no history" with scenarios {
+  with_tool(() => {
+    first = start_command("--record a.txt", has_terminal: true)
+    press(first, "6 0 8 100\r", "Heat to 70 °C")
+    press(first, "5.9 0", "> 5.9 0")
+    first.signal(:term)
+    expect first.wait_for_exit(10s) == 143 and read_file("a.txt") == "{settings_line}20 {flat}"
+
+    second = start_command("--record a.txt", has_terminal: true)
+    expect_shown(second, ">")
+    press(second, "{up}\r", "but found 0")
   })
 }
 
