@@ -36,13 +36,3 @@ test "a list is refused if the lab's steps can't land on it" {
   expect verdict(narrow, [each(60, 70, 100, 120, 140)]) == "accepted"
   expect verdict(narrow, [each(59, 71, 99, 121, 139)]).contains("can't reach")
 }
-
-test "a climb is possible exactly when some number of steps adds up to it" {
-  (min_step, spread, degrees) = (each(1..=6), each(0..=3), each(0..=30))
-  max_step = min_step + spread
-  counts = List.filled_by(30, index => index + 1)
-  expect can_climb(min_step, max_step, 20, 20 + degrees)
-    == counts.any(count => count * min_step <= degrees <= count * max_step)
-}
-
-expect can_climb(each(1, Int.max_value()), Int.max_value(), 0, Int.max_value())

@@ -1,8 +1,6 @@
 // Chooses how far to heat next.
-import ./lab {
-  Celsius, Degrees, Lab, adds_up, any_count_will_do, can_climb, climbs_join,
-  each_leads_to_the_later,
-}
+import ./lab { Celsius, Degrees, Lab }
+import ./reach { adds_up, any_count_will_do, can_climb, climbs_join, each_leads_to_the_later }
 
 // Each step aims to move the magnetization by this fraction of its first length.
 const target_change = 0.05

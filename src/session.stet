@@ -1,5 +1,6 @@
 // The conversation about one specimen. It takes typed lines and returns the text to print.
-import ./lab { Celsius, Lab, the_room_leads_to_each }
+import ./lab { Celsius, Lab }
+import ./reach { the_room_leads_to_each }
 import ./reading { Reading }
 import ./specimen {
   Refusal, Specimen, Step, is_allowed, is_measured, is_on_course, is_usable, shows_alteration,

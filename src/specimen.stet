@@ -1,6 +1,7 @@
 // One specimen's steps so far, and what to do with it next.
-import ./lab { Celsius, Degrees, Lab, can_climb, the_room_leads_to_each }
+import ./lab { Celsius, Degrees, Lab }
 import ./pacing
+import ./reach { can_climb, the_room_leads_to_each }
 import ./reading { Reading }
 import ./susceptibility { rose_beyond }
 
