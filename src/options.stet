@@ -1,6 +1,7 @@
 // The command line. A setting that's left out is none here, since it may come from a record.
 import cli
-import ./lab { Celsius, Degrees, Fraction, Lab, fraction_text, read_list }
+import ./lab { Celsius, Degrees, Fraction, Lab, fraction_text }
+import ./temperature_list { list_text, read_list, with_list }
 
 // Proposes each temperature for the thermal demagnetization of one specimen.
 pub data Options {
@@ -59,7 +60,7 @@ pub fn Options.lab(self) -> Lab fails cli.Error {
 
   lab = Lab { room, oven_max, min_step, max_step, max_rise: @max_rise else usual.max_rise }
   list = @include else return lab
-  lab.including(read_list(list)) catch bad { fail cli.invalid("advisor", bad.message()) }
+  with_list(lab, read_list(list)) catch bad { fail cli.invalid("advisor", bad.message()) }
 }
 
 pub spec fn Options.agrees_with(self, lab: Lab) -> Bool {
@@ -98,7 +99,12 @@ pub fn Options.disagreement(self, recorded: Lab) -> Text? {
   if @include is some(list) {
     given = read_list(list) catch bad { return bad.message().unquoted() }
     if given != recorded.include {
-      listed = if recorded.include.is_empty() { "not set" } else { recorded.listed(",") }
+      listed = if recorded.include.is_empty() {
+        "not set"
+      } else {
+        list_text(recorded.include, ",")
+      }
+
       return difference("--include", list, listed)
     }
   }

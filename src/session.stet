@@ -5,6 +5,7 @@ import ./reading { Reading }
 import ./specimen {
   Refusal, Specimen, Step, is_allowed, is_measured, is_on_course, is_usable, shows_alteration,
 }
+import ./temperature_list { list_text }
 
 pub type Session { pub readonly lab: Lab, specimen: Specimen? = none, is_done: Bool = false }
   claim if @specimen is some(specimen) { specimen.lab == @lab }
@@ -61,7 +62,12 @@ pub fn Session.new(lab: Lab) -> Session {
 
 pub fn Session.opening(self, can_pause: Bool = false) -> Text {
   ending = if can_pause { "pause to go on later, or done" } else { "or type done" }
-  included = if @lab.include.is_empty() { "" } else { "\nSteps include {@lab.listed(", ")} °C." }
+  included = if @lab.include.is_empty() {
+    ""
+  } else {
+    "\nSteps include {list_text(@lab.include, ", ")} °C."
+  }
+
   """
     Steps are {@lab.min_step} to {@lab.max_step} °C, up to {@lab.oven_max} °C. Susceptibility may rise by at most {allowed_rise(@lab)}.{included}
     Type each reading as x y z susceptibility, {ending} to finish.
@@ -83,7 +89,7 @@ fn Session.progress(self) -> Text {
 fn warning(specimen: Specimen) -> Text {
   missed = specimen.out_of_reach()
   if missed.is_empty() or specimen.advice is not :heat_to(_) { return "" }
-  "Listed but out of reach: {missed.map(listed => "{listed}").join(", ")} °C.\n"
+  "Listed but out of reach: {list_text(missed, ", ")} °C.\n"
 }
 
 // Returns the temperature whose reading comes next, or none if the session is over.

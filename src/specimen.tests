@@ -1,3 +1,5 @@
+import ./temperature_list { with_list }
+
 // Returns the specimen after these readings, of which the first is at room temperature.
 fn after(lines: [Str], lab: Lab = Lab {}) -> Specimen {
   var specimen = Specimen(lab, Reading.parse(lines[0]))
@@ -110,7 +112,9 @@ test "flat or steep, a specimen lands on every listed temperature, by steps that
   (first, gap) = (each(1..=16), each(1..=16))
   plain = Lab { room: 0, oven_max: first + gap, min_step: 1, max_step: min_step + spread }
   if min_step > plain.oven_max { return }
-  lab = Lab { ..plain, min_step }.including([first, first + gap]) catch :out_of_reach(..) { return }
+  lab = with_list(Lab { ..plain, min_step }, [first, first + gap]) catch :out_of_reach(..) {
+    return
+  }
 
   for swing in [0, 1, 10] {
     var specimen = after(["20 0 0 1"], lab)

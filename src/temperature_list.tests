@@ -9,7 +9,7 @@ test "a list has only whole numbers, with one comma between each two" {
 
 // Returns why the lab can't use this list, or "accepted".
 fn verdict(lab: Lab, temperatures: [Int]) -> Text {
-  accepted = lab.including(temperatures) catch bad { return bad.message().unquoted() }
+  accepted = with_list(lab, temperatures) catch bad { return bad.message().unquoted() }
   expect accepted.include.map(listed => Int(listed)) == temperatures
   "accepted"
 }
