@@ -1,7 +1,6 @@
 // The lab's settings, which come from the command line or from a record.
 import cli
 import ./reach { adds_up, can_climb }
-import ./temperature_list { BadList, list_text, read_list, with_list }
 
 pub type Celsius = Int where it >= 0, "can't be below 0"
 pub type Degrees = Int where it >= 1, "has to be at least 1"
@@ -32,24 +31,5 @@ pub spec fn Lab.leads(self, low: Int, high: Int) -> Bool {
 
 // A record's settings are read as a command line's are.
 pub Lab is cli.Cli
-
-pub fn Lab.as_options(self) -> Text {
-  include = if @include.is_empty() { "" } else { " --include {list_text(@include, ",")}" }
-  "--room {@room} --oven-max {@oven_max} --min-step {@min_step} --max-step {@max_step} "
-    + "--max-rise {fraction_text(@max_rise)}{include}"
-}
-
-// Reads all five settings and any list, in the order that `as_options` gives them.
-pub fn Lab.from_options(words: [Str]) -> Lab? fails BadList {
-  ["--room", _, "--oven-max", _, "--min-step", _, "--max-step", _, "--max-rise", _, ..] =
-    words else return none
-
-  lab = cli.parse<Lab>("advisor", words[..10]) catch _ { return none }
-  match words[10..] {
-    [] => lab
-    ["--include", list] => with_list(lab, read_list(list))
-    else => none
-  }
-}
 
 pub fn fraction_text(fraction: Fraction) -> Text { fraction.text().without_trailing_zeros() }

@@ -1,10 +1,16 @@
 // The text of a specimen's record: a line of settings, and then one for each accepted line.
-import ./lab { Lab }
+import cli
+import ./lab { Lab, fraction_text }
 import ./session { Session, is_word }
+import ./temperature_list { BadList, list_text, read_list, with_list }
 
 pub data BadLine { number: Int, reason: Text }
 
-pub fn settings_line(lab: Lab) -> Text { "settings {lab.as_options()}\n" }
+pub fn settings_line(lab: Lab) -> Text {
+  include = if lab.include.is_empty() { "" } else { " --include {list_text(lab.include, ",")}" }
+  "settings --room {lab.room} --oven-max {lab.oven_max} --min-step {lab.min_step} "
+    + "--max-step {lab.max_step} --max-rise {fraction_text(lab.max_rise)}{include}\n"
+}
 
 // Returns what to add for a line that the console accepted when it asked for this temperature.
 pub fn entry(temperature: Int, typed: Str) -> Text {
@@ -35,19 +41,28 @@ pub fn replay(contents: [u8]) -> Session? fails BadLine {
 }
 
 fn read_settings(number: Int, line: Str) -> Lab {
-  words = line.words().list()
-  if words.first() == "settings" {
-    found = Lab.from_options(words[1..]) catch bad {
-      fail BadLine { number, reason: bad.message().unquoted() }
-    }
-
-    if found is some(lab) { return lab }
+  found = parse_settings(line.words().list()) catch bad {
+    fail BadLine { number, reason: bad.message().unquoted() }
   }
 
-  fail BadLine {
+  found else fail BadLine {
     number,
-    reason: "expected five valid settings, as in: settings {Lab {}.as_options()}",
+    reason: "expected five valid settings, as in: {settings_line(Lab {}).trim_end()}",
   }
+}
+
+// Reads all five settings and any list, in the order that `settings_line` gives them.
+fn parse_settings(words: [Str]) -> Lab? fails BadList {
+  [.., "--include", list] = words else return parse_five_settings(words)
+  lab = try parse_five_settings(words[..words.size - 2])
+  with_list(lab, read_list(list))
+}
+
+fn parse_five_settings(words: [Str]) -> Lab? {
+  ["settings", "--room", _, "--oven-max", _, "--min-step", _, "--max-step", _, "--max-rise", _] =
+    words else return none
+
+  cli.parse<Lab>("advisor", words[1..]) catch _ { none }
 }
 
 fn replay_entry(edit session: Session, number: Int, line: Str) {
