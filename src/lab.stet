@@ -9,13 +9,14 @@ pub type Degrees = Int where it >= 1, "has to be at least 1"
 // anything.
 pub type Fraction = Decimal(6) where 0 <= it <= 1, "has to be a fraction from 0 to 1, such as 0.2"
 
+// options.stet describes each setting, in the words that --help prints.
 pub data Lab {
-  room: Celsius = 20,           // the temperature of the first reading, in °C
-  oven_max: Celsius = 700,      // the oven's maximum, in °C
-  min_step: Degrees = 10,       // the smallest step
-  max_step: Degrees = 50,       // the largest step
-  max_rise: Fraction = 0.2,     // the allowed rise in susceptibility, as a fraction of the first
-  include: List<Celsius> = [],  // the temperatures that the steps must include
+  room: Celsius = 20,
+  oven_max: Celsius = 700,
+  min_step: Degrees = 10,
+  max_step: Degrees = 50,
+  max_rise: Fraction = 0.2,
+  include: List<Celsius> = [],
 }
   where min_step <= max_step,
     min_step <= oven_max - room,
@@ -31,5 +32,3 @@ pub spec fn Lab.leads(self, low: Int, high: Int) -> Bool {
 
 // A record's settings are read as a command line's are.
 pub Lab is cli.Cli
-
-pub fn fraction_text(fraction: Fraction) -> Text { fraction.text().without_trailing_zeros() }

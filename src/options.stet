@@ -1,6 +1,6 @@
 // The command line. A setting that's left out is none here, since it may come from a record.
 import cli
-import ./lab { Celsius, Degrees, Fraction, Lab, fraction_text }
+import ./lab { Celsius, Degrees, Fraction, Lab }
 import ./temperature_list { list_text, read_list, with_list }
 
 // Proposes each temperature for the thermal demagnetization of one specimen.
@@ -76,42 +76,27 @@ pub spec fn Options.agrees_with(self, lab: Lab) -> Bool {
 pub fn Options.disagreement(self, recorded: Lab) -> Text? {
   claim (result is none) == @agrees_with(recorded)
 
-  if @room is some(given) and given != recorded.room {
-    return difference("--room", "{given}", "{recorded.room}")
-  }
-
-  if @oven_max is some(given) and given != recorded.oven_max {
-    return difference("--oven-max", "{given}", "{recorded.oven_max}")
-  }
-
-  if @min_step is some(given) and given != recorded.min_step {
-    return difference("--min-step", "{given}", "{recorded.min_step}")
-  }
-
-  if @max_step is some(given) and given != recorded.max_step {
-    return difference("--max-step", "{given}", "{recorded.max_step}")
-  }
-
-  if @max_rise is some(given) and given != recorded.max_rise {
-    return difference("--max-rise", fraction_text(given), fraction_text(recorded.max_rise))
-  }
-
-  if @include is some(list) {
-    given = read_list(list) catch bad { return bad.message().unquoted() }
-    if given != recorded.include {
-      listed = if recorded.include.is_empty() {
-        "not set"
-      } else {
-        list_text(recorded.include, ",")
-      }
-
-      return difference("--include", list, listed)
-    }
-  }
-
-  none
+  difference("--room", @room, recorded.room)
+    else difference("--oven-max", @oven_max, recorded.oven_max)
+    else difference("--min-step", @min_step, recorded.min_step)
+    else difference("--max-step", @max_step, recorded.max_step)
+    else difference("--max-rise", @max_rise, recorded.max_rise)
+    else list_difference(try @include, recorded.include)
 }
 
-fn difference(option: Str, given: Str, recorded: Str) -> Text {
+fn difference<T: Equal + Shown>(option: Str, given: T?, recorded: T) -> Text? {
+  number = try given
+  if number == recorded { return none }
+  mismatch(option, "{number}".without_trailing_zeros(), "{recorded}".without_trailing_zeros())
+}
+
+fn list_difference(given: Str, recorded: [Celsius]) -> Text? {
+  temperatures = read_list(given) catch bad { return bad.message().unquoted() }
+  if temperatures == recorded { return none }
+  listed = if recorded.is_empty() { "not set" } else { list_text(recorded, ",") }
+  mismatch("--include", given, listed)
+}
+
+fn mismatch(option: Str, given: Str, recorded: Str) -> Text {
   "{option} is {recorded} in the record, but {given} was given"
 }

@@ -1,6 +1,6 @@
 // The text of a specimen's record: a line of settings, and then one for each accepted line.
 import cli
-import ./lab { Lab, fraction_text }
+import ./lab { Lab }
 import ./session { Session, is_word }
 import ./temperature_list { BadList, list_text, read_list, with_list }
 
@@ -9,7 +9,7 @@ pub data BadLine { number: Int, reason: Text }
 pub fn settings_line(lab: Lab) -> Text {
   include = if lab.include.is_empty() { "" } else { " --include {list_text(lab.include, ",")}" }
   "settings --room {lab.room} --oven-max {lab.oven_max} --min-step {lab.min_step} "
-    + "--max-step {lab.max_step} --max-rise {fraction_text(lab.max_rise)}{include}\n"
+    + "--max-step {lab.max_step} --max-rise {lab.max_rise.text().without_trailing_zeros()}{include}\n"
 }
 
 // Returns what to add for a line that the console accepted when it asked for this temperature.
