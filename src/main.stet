@@ -34,9 +34,10 @@ spec fn no_line_was_lost() -> Bool {
   respond never failed or Terminal.is_terminal(:input) returned true
 }
 
-data RefusedLine { number: Int, reason: Text }
+// A refused line in a file or a pipe, which ends the run.
+data InputError { number: Int, reason: Text }
 
-RefusedLine is Shown {
+InputError is Shown {
   fn text(self) -> LogLine { "line {@number}: {system.unquoted_line(@reason)}." }
 }
 
@@ -113,7 +114,7 @@ fn converse(take session: Session, edit file: RecordFile?) {
     reply = respond(edit session, edit file, temperature, line) catch Refused(refused) {
       // A file's next line was measured at a later temperature, so it can't stand in for this one.
       if not is_typed {
-        fail RefusedLine { number: line_number, reason: refused.reason }
+        fail InputError { number: line_number, reason: refused.reason }
       }
 
       notice = keyboard.discard_waiting()

@@ -3,13 +3,14 @@ import ./lab { Celsius, Lab }
 import ./reach { the_room_leads_to_each }
 import ./reading { Reading }
 import ./specimen {
-  Refusal, Specimen, Step, is_allowed, is_measured, is_on_course, is_usable, shows_alteration,
+  Specimen, Step, is_allowed, is_measured, is_on_course, is_usable, shows_alteration,
 }
 import ./temperature_list { list_text }
 
 pub type Session { pub readonly lab: Lab, specimen: Specimen? = none, is_done: Bool = false }
   claim if @specimen is some(specimen) { specimen.lab == @lab }
 
+// Why a line wasn't accepted, in the words that the technician sees.
 pub data Refused { reason: Text }
 
 const finished = "Finished by the technician."
@@ -60,7 +61,7 @@ pub fn Session.new(lab: Lab) -> Session {
   Session { lab }
 }
 
-pub fn Session.opening(self, can_pause: Bool = false) -> Text {
+pub fn Session.opening(self, can_pause: Bool) -> Text {
   ending = if can_pause { "pause to go on later, or done" } else { "or type done" }
   included = if @lab.include.is_empty() {
     ""
@@ -81,8 +82,8 @@ fn Session.progress(self) -> Text {
     return if @is_done { finished } else { "Measure at room temperature, {@lab.room} °C." }
   }
 
-  listed = specimen.steps.map(step => "{summary(step)}\n").join("")
-  listed + if @is_done { finished } else { warning(specimen) + advice(specimen) }
+  summaries = specimen.steps.map(step => "{summary(step)}\n").join("")
+  summaries + if @is_done { finished } else { warning(specimen) + advice(specimen) }
 }
 
 // Only an edited record puts a listed temperature out of reach, so it's enough to warn on resuming.
@@ -151,13 +152,13 @@ pub fn Session.finish(edit self) { @is_done = true }
 
 // Takes a reading that was made at this temperature, proposed or not, and returns the reply.
 pub fn Session.add_reading(edit self, temperature: Int, line: Str) -> Text fails Refused {
+  proved require @awaited() is not none
   claim if fails { identical(self, old self) }
   claim @lab == old @lab and @is_done == old @is_done
 
   // It takes what `answer` would, at any temperature that the lab allows.
   claim succeeds
-    == ((old self).awaited() is not none
-      and (old self).can_be_at(temperature)
+    == ((old self).can_be_at(temperature)
       and Reading.parse(line) returns reading
       and is_usable((old self).steps(), reading))
 
@@ -169,9 +170,12 @@ pub fn Session.add_reading(edit self, temperature: Int, line: Str) -> Text fails
       and result == report(specimen)
   }
 
-  if @awaited() is none { fail Refused { reason: "the session is over" } }
   reading = Reading.parse(line) catch typo { fail Refused { reason: typo.message() } }
-  @record(temperature, reading) catch refusal { fail Refused { reason: refusal.message } }
+  if @specimen is none and temperature != @lab.room {
+    fail Refused { reason: "the first temperature has to be the room's" }
+  }
+
+  @add_step(temperature, reading) catch problem { fail Refused { reason: problem.message } }
 }
 
 // Returns why `answer` would refuse this line, or none if it wouldn't.
@@ -183,13 +187,12 @@ pub fn Session.objection(self, line: Str) -> Text? {
   none
 }
 
-fn Session.record(edit self, temperature: Int, reading: Reading) -> Text {
+fn Session.add_step(edit self, temperature: Int, reading: Reading) -> Text {
   if edit @specimen is some(specimen) {
-    specimen.record(temperature, reading)
+    specimen.add_step(temperature, reading)
     return report(specimen)
   }
 
-  if temperature != @lab.room { fail Refusal.not_at_room }
   specimen = Specimen(@lab, reading)
   @specimen = specimen
   report(specimen)

@@ -91,7 +91,7 @@ test "the opening and the reason for a stop both give the lab's own limit" {
   )
 
   var session = Session(Lab { max_rise: Fraction.units(limit) })
-  expect session.opening().contains("may rise by at most {percent}.")
+  expect session.opening(can_pause: false).contains("may rise by at most {percent}.")
   _ = session.answer("1 0 0 1000000")
   _ = session.answer("1 0 0 999990")
   expect session.answer("1 0 0 {999_991 + limit}").lines()[2..] == [

@@ -10,13 +10,13 @@ pub data Step { temperature: Celsius, reading: Reading, remaining: F64 }
 // `altered` holds the earlier step that the susceptibility rose from.
 pub type Advice = heat_to(Celsius) | altered(since: Step) | oven_limit
 
-pub table Refusal | message: Str {
-  unmagnetized    | "the first magnetization can't be zero, since the others are divided by it"
-  too_faint       | "that magnetization is too small to work with"
-  out_of_scale    | "that magnetization is too large to work with"
-  stopped         | "the specimen has been stopped"
-  not_at_room     | "the first temperature has to be the room's"
-  bad_step        | "that temperature isn't a step that the lab allows after the one before"
+// Why a reading can't become one of the specimen's steps.
+pub table StepProblem | message: Str {
+  unmagnetized        | "the first magnetization can't be zero, since the others are divided by it"
+  too_faint           | "that magnetization is too small to work with"
+  out_of_scale        | "that magnetization is too large to work with"
+  stopped             | "the specimen has been stopped"
+  bad_step            | "that temperature isn't a step that the lab allows after the one before"
 }
 
 // The first step is the one at room temperature.
@@ -151,10 +151,10 @@ pub fn Specimen.new(lab: Lab, reading: Reading) -> Specimen {
     the_room_leads_to_each(lab)
   }
 
-  if reading.magnetization.length() == 0.0 { fail Refusal.unmagnetized }
+  if reading.magnetization.length() == 0.0 { fail StepProblem.unmagnetized }
 
   // A smaller float has too few digits to divide by.
-  if reading.magnetization.length() < F64.smallest_normal() { fail Refusal.too_faint }
+  if reading.magnetization.length() < F64.smallest_normal() { fail StepProblem.too_faint }
   first = measure(lab.room, reading, reading)
   Specimen { lab, steps: [first], advice: advise_heating(lab, lab.room, lab.max_step), lowest: 0 }
 }
@@ -175,7 +175,7 @@ pub fn Specimen.out_of_reach(self) -> List<Celsius> {
 }
 
 // Takes the reading that was made after heating to this temperature, proposed or not.
-pub fn Specimen.record(edit self, temperature: Int, reading: Reading) {
+pub fn Specimen.add_step(edit self, temperature: Int, reading: Reading) {
   // A stopped specimen stays stopped, and a refusal changes nothing.
   claim if old @advice is not :heat_to(_) { fails }
   claim if fails { identical(self, old self) }
@@ -203,8 +203,8 @@ pub fn Specimen.record(edit self, temperature: Int, reading: Reading) {
     }
   }
 
-  if @advice is not :heat_to(_) { fail Refusal.stopped }
-  if not can_follow(@lab, @latest().temperature, temperature) { fail Refusal.bad_step }
+  if @advice is not :heat_to(_) { fail StepProblem.stopped }
+  if not can_follow(@lab, @latest().temperature, temperature) { fail StepProblem.bad_step }
   step = measure(temperature, reading, @first().reading)
   lowest = @steps[@lowest]
   @advice = advise(@lab, @first(), lowest, @latest(), step)
@@ -220,7 +220,7 @@ fn can_follow(lab: Lab, last: Celsius, next: Int) -> Bool {
 
 fn measure(temperature: Celsius, reading: Reading, first: Reading) -> Step {
   remaining = reading.magnetization.fraction_of(first.magnetization)
-  if not remaining.is_finite() { fail Refusal.out_of_scale }
+  if not remaining.is_finite() { fail StepProblem.out_of_scale }
   Step { temperature, reading, remaining }
 }
 

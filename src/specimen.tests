@@ -6,7 +6,7 @@ fn after(lines: [Str], lab: Lab = Lab {}) -> Specimen {
   for line in lines[1..] {
     last = specimen.latest().temperature
     temperature = if specimen.advice is :heat_to(next) { next } else { last + lab.min_step }
-    specimen.record(temperature, Reading.parse(line))
+    specimen.add_step(temperature, Reading.parse(line))
   }
 
   specimen
@@ -32,7 +32,7 @@ test "a magnetization that holds gets the largest step, in any lab" (drawn: Lab,
     :heat_to(next) = specimen.advice else return
     last = specimen.latest().temperature
     expect next - last == min(lab.max_step, lab.oven_max - last)
-    specimen.record(next, Reading.parse(line))
+    specimen.add_step(next, Reading.parse(line))
   }
 }
 
@@ -58,25 +58,25 @@ test "alteration is reported even at the oven's maximum" {
 }
 
 test "a stopped specimen takes no more readings" {
-  expect advice_for([100, 200, 100]) fails Refusal.stopped
-  expect advice_for([100, 100, 100], Lab { oven_max: 70 }) fails Refusal.stopped
+  expect advice_for([100, 200, 100]) fails StepProblem.stopped
+  expect advice_for([100, 100, 100], Lab { oven_max: 70 }) fails StepProblem.stopped
 }
 
 test "only the first magnetization can't be zero" {
-  expect after(["0 -0 0 1"]) fails Refusal.unmagnetized
+  expect after(["0 -0 0 1"]) fails StepProblem.unmagnetized
   expect after(["1 0 0 1", "0 0 0 1"]).latest().remaining == 0.0
 }
 
 // These lengths would round to the same float, so 1.0000 would be reported in place of 0.7071.
 test "a first magnetization that's too small for a float's full precision is refused" {
-  expect after(["5e-324 5e-324 0 1", "5e-324 0 0 1"]) fails Refusal.too_faint
-  expect after(["2e-308 0 0 1"]) fails Refusal.too_faint
+  expect after(["5e-324 5e-324 0 1", "5e-324 0 0 1"]) fails StepProblem.too_faint
+  expect after(["2e-308 0 0 1"]) fails StepProblem.too_faint
   expect after(["2e-308 2e-308 0 1", "2e-308 0 0 1"]).latest().remaining.to_fixed(4) == "0.7071"
 }
 
 test "a fraction that a float can't hold is refused" {
-  expect after(["1.5e308 1.5e308 0 1"]) fails Refusal.out_of_scale
-  expect after(["1e-300 0 0 1", "1e300 0 0 1"]) fails Refusal.out_of_scale
+  expect after(["1.5e308 1.5e308 0 1"]) fails StepProblem.out_of_scale
+  expect after(["1e-300 0 0 1", "1e300 0 0 1"]) fails StepProblem.out_of_scale
   expect after(["1e308 0 0 1", "-1e308 0 0 1"]).advice == :heat_to(80)
 }
 
@@ -88,7 +88,7 @@ test "a rise that's too far from several earlier steps is blamed on the first of
 test "a reading counts at its own temperature, and the next step goes by that" {
   (temperature, next) = each((80, 90), (110, 130), (120, 145))
   var specimen = after(["6 0 8 100", "5.9 0 7.9 101"])
-  specimen.record(temperature, Reading.parse("5.3 0 7.1 104"))
+  specimen.add_step(temperature, Reading.parse("5.3 0 7.1 104"))
   expect specimen.latest().temperature == temperature and specimen.advice == :heat_to(next)
 }
 
@@ -104,7 +104,7 @@ test "a step that the lab doesn't allow is refused" {
   )
 
   var specimen = after(["1 0 0 1", "1 0 0 1"], Lab { oven_max })
-  expect specimen.record(temperature, Reading.parse("1 0 0 1")) fails Refusal.bad_step
+  expect specimen.add_step(temperature, Reading.parse("1 0 0 1")) fails StepProblem.bad_step
 }
 
 test "flat or steep, a specimen lands on every listed temperature, by steps that the lab allows" {
@@ -120,7 +120,7 @@ test "flat or steep, a specimen lands on every listed temperature, by steps that
     var specimen = after(["20 0 0 1"], lab)
     while specimen.advice is :heat_to(next) {
       expect min_step <= next - specimen.latest().temperature <= lab.max_step
-      specimen.record(next, Reading.parse("{20 - swing * (specimen.steps.size % 2)} 0 0 1"))
+      specimen.add_step(next, Reading.parse("{20 - swing * (specimen.steps.size % 2)} 0 0 1"))
     }
 
     expect lab.include.all(listed => specimen.steps.any(step => step.temperature == listed))
