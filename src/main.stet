@@ -10,6 +10,7 @@ import ./options { Options }
 import ./record
 import ./record_file { RecordError, RecordFile }
 import ./session { Refused, Session, is_word }
+import ./wording
 
 // Only a person at a terminal can put a refused line right. From a file or a pipe, no line is read
 // after one, and nothing more is printed.
@@ -28,7 +29,8 @@ claim before Keyboard.read_line(_, _) {
 claim before Keyboard.read_line(_, _) { RecordFile.save never failed }
 claim before Keyboard.discard_waiting(_) { RecordFile.save never failed }
 claim before Console.print(_) { RecordFile.save never failed }
-claim never uses Session.answer except [respond, Session.objection]
+claim never uses Session.accept except [respond, Session.objection]
+claim never uses wording.reply except [respond]
 
 spec fn no_line_was_lost() -> Bool {
   respond never failed or Terminal.is_terminal(:input) returned true
@@ -78,13 +80,15 @@ fn respond(edit session: Session, edit file: RecordFile?, temperature: Int, line
     any RecordFile.save(_, saved) returned _ { saved == record.entry(temperature, line) }
   }
 
-  // A refused line fails, and leaves no trace.
-  claim if succeeds { Session.answer never failed }
-  claim before RecordFile.save(_, _) { Session.answer returned _ }
+  claim if succeeds { result == wording.reply(session) }
 
-  reply = session.answer(line)
+  // A refused line fails, and leaves no trace.
+  claim if succeeds { Session.accept never failed }
+  claim before RecordFile.save(_, _) { Session.accept returned _ }
+
+  session.accept(line)
   if edit file is some(open) { open.save(record.entry(temperature, line)) }
-  reply
+  wording.reply(session)
 }
 
 fn converse(take session: Session, edit file: RecordFile?) {
@@ -96,7 +100,7 @@ fn converse(take session: Session, edit file: RecordFile?) {
   is_typed = Terminal.is_terminal(:input)
   can_pause = file is not none
   var keyboard = Keyboard(), line_number = 0
-  Console.print(session.opening(can_pause))
+  Console.print(wording.opening(session, can_pause))
   while session.awaited() is some(temperature) {
     invariant if (old session).awaited() is none { identical(session, old session) }
     invariant RecordFile.save never failed

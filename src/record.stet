@@ -75,7 +75,7 @@ fn replay_entry(edit session: Session, number: Int, line: Str) {
   temperature = words.first()?.to_int()
     else fail BadLine { number, reason: "expected done, or a whole temperature and a reading" }
 
-  _ = session.add_reading(temperature, words[1..].join(" ")) catch refused {
+  session.add_reading(temperature, words[1..].join(" ")) catch refused {
     fail BadLine { number, reason: refused.reason }
   }
 }

@@ -1,19 +1,21 @@
-// The conversation about one specimen. It takes typed lines and returns the text to print.
+// The state of the conversation about one specimen, and which lines it accepts. wording.stet turns
+// it into the text to print.
 import ./lab { Celsius, Lab }
 import ./reach { the_room_leads_to_each }
 import ./reading { Reading }
 import ./specimen {
   Specimen, Step, is_allowed, is_measured, is_on_course, is_usable, shows_alteration,
 }
-import ./temperature_list { list_text }
 
-pub type Session { pub readonly lab: Lab, specimen: Specimen? = none, is_done: Bool = false }
+pub type Session {
+  pub readonly lab: Lab,
+  pub readonly specimen: Specimen? = none,  // none until the first reading
+  pub readonly is_done: Bool = false,
+}
   claim if @specimen is some(specimen) { specimen.lab == @lab }
 
 // Why a line wasn't accepted, in the words that the technician sees.
 pub data Refused { reason: Text }
-
-const finished = "Finished by the technician."
 
 spec fn Session.steps(self) -> [Step] {
   if @specimen is some(specimen) { specimen.steps } else { [] }
@@ -33,7 +35,7 @@ spec fn Session.can_be_at(self, temperature: Int) -> Bool {
 }
 
 // A session starts on course for each listed temperature that its opening doesn't call out of
-// reach, and `answer` keeps it so.
+// reach, and `accept` keeps it so.
 pub proof fn no_listed_temperature_is_missed(session: Session, listed: Celsius) {
   require is_on_course(session.lab, session.steps(), listed), session.lab.include.has(listed)
 
@@ -61,38 +63,6 @@ pub fn Session.new(lab: Lab) -> Session {
   Session { lab }
 }
 
-pub fn Session.opening(self, can_pause: Bool) -> Text {
-  ending = if can_pause { "pause to go on later, or done" } else { "or type done" }
-  included = if @lab.include.is_empty() {
-    ""
-  } else {
-    "\nSteps include {list_text(@lab.include, ", ")} °C."
-  }
-
-  """
-    Steps are {@lab.min_step} to {@lab.max_step} °C, up to {@lab.oven_max} °C. Susceptibility may rise by at most {allowed_rise(@lab)}.{included}
-    Type each reading as x y z susceptibility, {ending} to finish.
-    {@progress()}
-    """
-}
-
-// Lists any readings so far, and says what comes next.
-fn Session.progress(self) -> Text {
-  specimen = @specimen else {
-    return if @is_done { finished } else { "Measure at room temperature, {@lab.room} °C." }
-  }
-
-  summaries = specimen.steps.map(step => "{summary(step)}\n").join("")
-  summaries + if @is_done { finished } else { warning(specimen) + advice(specimen) }
-}
-
-// Only an edited record puts a listed temperature out of reach, so it's enough to warn on resuming.
-fn warning(specimen: Specimen) -> Text {
-  missed = specimen.out_of_reach()
-  if missed.is_empty() or specimen.advice is not :heat_to(_) { return "" }
-  "Listed but out of reach: {list_text(missed, ", ")} °C.\n"
-}
-
 // Returns the temperature whose reading comes next, or none if the session is over.
 pub fn Session.awaited(self) -> Celsius? {
   spec steps = @steps()
@@ -112,8 +82,8 @@ pub fn Session.awaited(self) -> Celsius? {
   if specimen.advice is :heat_to(next) { next } else { none }
 }
 
-// Takes a reading or the word "done", and returns the reply.
-pub fn Session.answer(edit self, line: Str) -> Text fails Refused {
+// Takes a reading or the word "done".
+pub fn Session.accept(edit self, line: Str) fails Refused {
   claim if fails { identical(self, old self) }
   claim if (old self).awaited() is none { fails }
 
@@ -128,35 +98,29 @@ pub fn Session.answer(edit self, line: Str) -> Text fails Refused {
   claim if succeeds { @is_done == says_done(line) }
   claim if says_done(line) { identical(@steps(), (old self).steps()) }
 
-  // A reading is added as it was typed, at the awaited temperature, and the reply reports on it.
+  // A reading is added as it was typed, at the awaited temperature.
   claim if succeeds and not says_done(line) {
     @specimen is some(specimen)
       and identical(specimen.steps, (old self).steps() + [specimen.latest()])
       and identical(specimen.latest().reading, Reading.parse(line))
       and (old self).awaited() == specimen.latest().temperature
-      and result == report(specimen)
   }
 
   temperature = @awaited() else fail Refused { reason: "the session is over" }
-  if is_word(line, "done") {
-    @finish()
-    return finished
-  }
-
-  @add_reading(temperature, line)
+  if is_word(line, "done") { @finish() } else { @add_reading(temperature, line) }
 }
 
 pub fn is_word(line: Str, word: Str) -> Bool { line.trim().equals_no_case_ascii(word) }
 
 pub fn Session.finish(edit self) { @is_done = true }
 
-// Takes a reading that was made at this temperature, proposed or not, and returns the reply.
-pub fn Session.add_reading(edit self, temperature: Int, line: Str) -> Text fails Refused {
+// Takes a reading that was made at this temperature, proposed or not.
+pub fn Session.add_reading(edit self, temperature: Int, line: Str) fails Refused {
   proved require @awaited() is not none
   claim if fails { identical(self, old self) }
   claim @lab == old @lab and @is_done == old @is_done
 
-  // It takes what `answer` would, at any temperature that the lab allows.
+  // It takes what `accept` would, at any temperature that the lab allows.
   claim succeeds
     == ((old self).can_be_at(temperature)
       and Reading.parse(line) returns reading
@@ -167,7 +131,6 @@ pub fn Session.add_reading(edit self, temperature: Int, line: Str) -> Text fails
       and identical(specimen.steps, (old self).steps() + [specimen.latest()])
       and identical(specimen.latest().reading, Reading.parse(line))
       and specimen.latest().temperature == temperature
-      and result == report(specimen)
   }
 
   reading = Reading.parse(line) catch typo { fail Refused { reason: typo.message() } }
@@ -178,52 +141,19 @@ pub fn Session.add_reading(edit self, temperature: Int, line: Str) -> Text fails
   @add_step(temperature, reading) catch problem { fail Refused { reason: problem.message } }
 }
 
-// Returns why `answer` would refuse this line, or none if it wouldn't.
+// Returns why `accept` would refuse this line, or none if it wouldn't.
 pub fn Session.objection(self, line: Str) -> Text? {
   claim (result is none) == @accepts(line)
 
   var trial = copy self
-  _ = trial.answer(line) catch refused { return refused.reason }
+  trial.accept(line) catch refused { return refused.reason }
   none
 }
 
-fn Session.add_step(edit self, temperature: Int, reading: Reading) -> Text {
+fn Session.add_step(edit self, temperature: Int, reading: Reading) {
   if edit @specimen is some(specimen) {
     specimen.add_step(temperature, reading)
-    return report(specimen)
-  }
-
-  specimen = Specimen(@lab, reading)
-  @specimen = specimen
-  report(specimen)
-}
-
-fn report(specimen: Specimen) -> Text { "{summary(specimen.latest())}\n{advice(specimen)}" }
-
-fn summary(step: Step) -> Text {
-  "{step.temperature} °C: remaining {step.remaining.to_fixed(4)}, susceptibility {step.reading.susceptibility}"
-}
-
-fn advice(specimen: Specimen) -> Text {
-  match specimen.advice {
-    :heat_to(next) => "Heat to {next} °C, cool, and measure."
-    :altered(since) => alteration(specimen, since)
-    :oven_limit =>
-      "Finished: another step would pass the oven's maximum of {specimen.lab.oven_max} °C."
+  } else {
+    @specimen = Specimen(@lab, reading)
   }
 }
-
-fn alteration(specimen: Specimen, since: Step) -> Text {
-  room = specimen.first().reading.susceptibility
-  """
-    STOP: new magnetic minerals are forming. Don't heat this specimen again.
-    Susceptibility rose from {susceptibility_at(since)} to {susceptibility_at(specimen.latest())}.
-    That rise is more than {allowed_rise(specimen.lab)} of the room-temperature value, {room}.
-    """
-}
-
-fn susceptibility_at(step: Step) -> Text {
-  "{step.reading.susceptibility} at {step.temperature} °C"
-}
-
-fn allowed_rise(lab: Lab) -> Text { (lab.max_rise * 100).text().without_trailing_zeros() + "%" }
