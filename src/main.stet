@@ -5,7 +5,8 @@ import cli
 import io
 import system
 import tasks
-import ./keyboard { Keyboard, surviving_control_c }
+import ./control_c { surviving_control_c }
+import ./keyboard { Keyboard }
 import ./options { Options }
 import ./record
 import ./record_file { RecordError, RecordFile }
@@ -121,8 +122,8 @@ fn converse(take session: Session, edit file: RecordFile?) {
         fail InputError { number: line_number, reason: refused.reason }
       }
 
-      notice = keyboard.discard_waiting()
-      "Not accepted: {refused.reason}.{notice}\nType the reading for {temperature} °C again."
+      has_discarded = keyboard.discard_waiting()
+      wording.refusal(refused.reason, has_discarded, temperature)
     }
 
     Console.print(reply)

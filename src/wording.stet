@@ -79,3 +79,18 @@ fn susceptibility_at(step: Step) -> Text {
 }
 
 fn allowed_rise(lab: Lab) -> Text { (lab.max_rise * 100).text().without_trailing_zeros() + "%" }
+
+// Refuses a line at a terminal that has no editor, where it has to be typed afresh.
+pub fn refusal(reason: Str, has_discarded: Bool, temperature: Int) -> Text {
+  with_notice("Not accepted: {reason}.", has_discarded)
+    + "\nType the reading for {temperature} °C again."
+}
+
+// The editor shows this below the line, which stays there to be mended.
+pub fn refusal_in_editor(reason: Str, has_discarded: Bool) -> Text {
+  with_notice(reason, has_discarded)
+}
+
+fn with_notice(message: Str, has_discarded: Bool) -> Text {
+  if has_discarded { "{message}\nThe input after it was thrown away." } else { message }
+}
