@@ -10,7 +10,8 @@ import ./keyboard { Keyboard }
 import ./options { Options }
 import ./record
 import ./record_file { RecordError, RecordFile }
-import ./session { Refused, Session, is_word }
+import ./request { Entry, Request }
+import ./session { Refused, Session }
 import ./wording
 
 // Only a person at a terminal can put a refused line right. From a file or a pipe, no line is read
@@ -73,12 +74,12 @@ fn resume(options: Options, edit file: RecordFile) -> Session {
   session
 }
 
-// Returns the reply to a line, once any record has that line.
-fn respond(edit session: Session, edit file: RecordFile?, temperature: Int, line: Str) -> Text {
+// Returns the reply to an entry, once any record has that entry.
+fn respond(edit session: Session, edit file: RecordFile?, temperature: Int, entry: Entry) -> Text {
   proved require session.awaited() == temperature
   claim (file is none) == (old file is none)
   claim if succeeds and file is not none {
-    any RecordFile.save(_, saved) returned _ { saved == record.entry(temperature, line) }
+    any RecordFile.save(_, saved) returned _ { saved == record.entry_line(temperature, entry) }
   }
 
   claim if succeeds { result == wording.reply(session) }
@@ -87,9 +88,16 @@ fn respond(edit session: Session, edit file: RecordFile?, temperature: Int, line
   claim if succeeds { Session.accept never failed }
   claim before RecordFile.save(_, _) { Session.accept returned _ }
 
-  session.accept(line)
-  if edit file is some(open) { open.save(record.entry(temperature, line)) }
+  session.accept(entry)
+  if edit file is some(open) { open.save(record.entry_line(temperature, entry)) }
   wording.reply(session)
+}
+
+fn objection(session: Session, request: Request) -> Text? {
+  match request {
+    :enter(entry) => session.objection(entry)
+    :pause => none
+  }
 }
 
 fn converse(take session: Session, edit file: RecordFile?) {
@@ -106,17 +114,13 @@ fn converse(take session: Session, edit file: RecordFile?) {
     invariant if (old session).awaited() is none { identical(session, old session) }
     invariant RecordFile.save never failed
 
-    line = keyboard.read_line(typed => {
-      if can_pause and is_word(typed, "pause") { none } else { session.objection(typed) }
-    }) else if can_pause { "pause" } else { "done" }
-
+    line = keyboard.read_line(typed => objection(session, Request.parse(typed, can_pause)))
     line_number += 1
-    if not is_typed and line.is_blank() { continue }
-    if can_pause and is_word(line, "pause") {
-      return Console.print("Paused. The next reading is for {temperature} °C.")
-    }
+    if not is_typed and line is some(text) and text.is_blank() { continue }
+    :enter(entry) =
+      Request.parse(line, can_pause) else return Console.print(wording.paused(temperature))
 
-    reply = respond(edit session, edit file, temperature, line) catch Refused(refused) {
+    reply = respond(edit session, edit file, temperature, entry) catch Refused(refused) {
       // A file's next line was measured at a later temperature, so it can't stand in for this one.
       if not is_typed {
         fail InputError { number: line_number, reason: refused.reason }

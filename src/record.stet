@@ -1,7 +1,8 @@
 // The text of a specimen's record: a line of settings, and then one for each accepted line.
 import cli
 import ./lab { Lab }
-import ./session { Session, is_word }
+import ./request { Entry }
+import ./session { Session }
 import ./temperature_list { BadList, list_text, read_list, with_list }
 
 pub data BadLine { number: Int, reason: Text }
@@ -12,10 +13,12 @@ pub fn settings_line(lab: Lab) -> Text {
     + "--max-step {lab.max_step} --max-rise {lab.max_rise.text().without_trailing_zeros()}{include}\n"
 }
 
-// Returns what to add for a line that the console accepted when it asked for this temperature.
-pub fn entry(temperature: Int, typed: Str) -> Text {
-  if is_word(typed, "done") { return "done\n" }
-  "{temperature} {typed.words().list().join(" ")}\n"
+// Returns what to add for an entry that the console accepted when it asked for this temperature.
+pub fn entry_line(temperature: Int, entry: Entry) -> Text {
+  match entry {
+    :reading(typed) => "{temperature} {typed.words().list().join(" ")}\n"
+    :done => "done\n"
+  }
 }
 
 // Works the session out afresh from a record. Returns none if the record is empty.
@@ -70,7 +73,7 @@ fn replay_entry(edit session: Session, number: Int, line: Str) {
     fail BadLine { number, reason: "nothing can follow done, a stop or the oven's maximum" }
   }
 
-  if is_word(line, "done") { return session.finish() }
+  if Entry.parse(line) is :done { return session.finish() }
   words = line.words().list()
   temperature = words.first()?.to_int()
     else fail BadLine { number, reason: "expected done, or a whole temperature and a reading" }

@@ -14,8 +14,8 @@ fn verdict(record: [u8]) -> Text {
 expect settings_line(Lab {}) == settings
 expect settings_line(Lab { max_rise: Fraction(0) }).ends_with(" --max-rise 0\n")
 expect settings_line(Lab { max_rise: Fraction(1) }).ends_with(" --max-rise 1\n")
-expect entry(120, " 5.30\t0  71e-1 +104\r") == "120 5.30 0 71e-1 +104\n"
-expect entry(120, " Done ") == "done\n"
+expect entry_line(120, Entry.parse(" 5.30\t0  71e-1 +104\r")) == "120 5.30 0 71e-1 +104\n"
+expect entry_line(120, Entry.parse(" Done ")) == "done\n"
 
 test "any settings read back as they were written" (lab: Lab) {
   expect replay(settings_line(lab))?.lab == lab

@@ -3,6 +3,7 @@
 import ./lab { Celsius, Lab }
 import ./reach { the_room_leads_to_each }
 import ./reading { Reading }
+import ./request { Entry }
 import ./specimen {
   Specimen, Step, is_allowed, is_measured, is_on_course, is_usable, shows_alteration,
 }
@@ -21,11 +22,11 @@ spec fn Session.steps(self) -> [Step] {
   if @specimen is some(specimen) { specimen.steps } else { [] }
 }
 
-spec fn says_done(line: Str) -> Bool { line.trim().equals_no_case_ascii("done") }
-
-spec fn Session.accepts(self, line: Str) -> Bool {
-  @awaited() is not none
-    and (says_done(line) or (Reading.parse(line) returns reading and is_usable(@steps(), reading)))
+spec fn Session.accepts(self, entry: Entry) -> Bool {
+  @awaited() is not none and match entry {
+    :reading(line) => Reading.parse(line) returns reading and is_usable(@steps(), reading)
+    :done => true
+  }
 }
 
 spec fn Session.can_be_at(self, temperature: Int) -> Bool {
@@ -82,24 +83,24 @@ pub fn Session.awaited(self) -> Celsius? {
   if specimen.advice is :heat_to(next) { next } else { none }
 }
 
-// Takes a reading or the word "done".
-pub fn Session.accept(edit self, line: Str) fails Refused {
+// Takes the awaited reading, or "done".
+pub fn Session.accept(edit self, entry: Entry) fails Refused {
   claim if fails { identical(self, old self) }
   claim if (old self).awaited() is none { fails }
 
-  // Every valid line is accepted, and no other.
-  claim succeeds == (old self).accepts(line)
+  // Every valid entry is accepted, and no other.
+  claim succeeds == (old self).accepts(entry)
   claim @lab == old @lab
   claim every listed in @lab.include {
     if is_on_course(old @lab, (old self).steps(), listed) { is_on_course(@lab, @steps(), listed) }
   }
 
-  // "done" ends the session, and no other line counts as the technician's word.
-  claim if succeeds { @is_done == says_done(line) }
-  claim if says_done(line) { identical(@steps(), (old self).steps()) }
+  // "done" ends the session, and no other entry counts as the technician's word.
+  claim if succeeds { @is_done == (entry is :done) }
+  claim if entry is :done { identical(@steps(), (old self).steps()) }
 
   // A reading is added as it was typed, at the awaited temperature.
-  claim if succeeds and not says_done(line) {
+  claim if succeeds and entry is :reading(line) {
     @specimen is some(specimen)
       and identical(specimen.steps, (old self).steps() + [specimen.latest()])
       and identical(specimen.latest().reading, Reading.parse(line))
@@ -107,10 +108,11 @@ pub fn Session.accept(edit self, line: Str) fails Refused {
   }
 
   temperature = @awaited() else fail Refused { reason: "the session is over" }
-  if is_word(line, "done") { @finish() } else { @add_reading(temperature, line) }
+  match entry {
+    :reading(line) => @add_reading(temperature, line)
+    :done => @finish()
+  }
 }
-
-pub fn is_word(line: Str, word: Str) -> Bool { line.trim().equals_no_case_ascii(word) }
 
 pub fn Session.finish(edit self) { @is_done = true }
 
@@ -141,12 +143,12 @@ pub fn Session.add_reading(edit self, temperature: Int, line: Str) fails Refused
   @add_step(temperature, reading) catch problem { fail Refused { reason: problem.message } }
 }
 
-// Returns why `accept` would refuse this line, or none if it wouldn't.
-pub fn Session.objection(self, line: Str) -> Text? {
-  claim (result is none) == @accepts(line)
+// Returns why `accept` would refuse this entry, or none if it wouldn't.
+pub fn Session.objection(self, entry: Entry) -> Text? {
+  claim (result is none) == @accepts(entry)
 
   var trial = copy self
-  trial.accept(line) catch refused { return refused.reason }
+  trial.accept(entry) catch refused { return refused.reason }
   none
 }
 

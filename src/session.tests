@@ -10,7 +10,7 @@ type Span = Int where 0 <= it <= 200
 type Percent = Int where 0 <= it <= 100
 
 pub fn answer(edit session: Session, line: Str) -> Text {
-  session.accept(line)
+  session.accept(:reading(line))
   wording.reply(session)
 }
 
@@ -43,7 +43,7 @@ test "what's printed keeps the rules" (
       :reading(a, b, c, count) => (a, b, c, count)
       :same_again => previous
       :typo => {
-        expect session.accept("1 2 3") fails Refused { .. }
+        expect session.accept(:reading("1 2 3")) fails Refused { .. }
         continue
       }
     }
@@ -56,7 +56,7 @@ test "what's printed keeps the rules" (
     expect reply.contains("STOP") == is_altered
     if is_altered or temperature + min_step > oven_max {
       expect not reply.contains("Heat to") and session.awaited() is none
-      expect session.accept("2 3 6 {room_value}") fails Refused { .. }
+      expect session.accept(:reading("2 3 6 {room_value}")) fails Refused { .. }
       return
     }
 
@@ -71,15 +71,15 @@ test "what's printed keeps the rules" (
 
 test "a specimen that the technician has finished gets no further proposal" {
   var session = Session(Lab {})
-  session.accept("1 0 0 1")
-  session.accept("done")
-  expect session.accept("1 0 0 1") fails Refused { .. }
+  session.accept(:reading("1 0 0 1"))
+  session.accept(:done)
+  expect session.accept(:reading("1 0 0 1")) fails Refused { .. }
 }
 
 test "a rock of any strength is accepted, and gets the same replies" {
   unit = each("e-300", "e-20", "e-11", "e-6", "", "e9", "e300")
   var session = Session(Lab {})
-  expect session.objection("6{unit} 0 8{unit} 100") is none
+  expect session.objection(:reading("6{unit} 0 8{unit} 100")) is none
   expect answer(edit session, "6{unit} 0 8{unit} 100")
     == "20 °C: remaining 1.0000, susceptibility 100\nHeat to 70 °C, cool, and measure."
   expect answer(edit session, "5.4{unit} 0 7.2{unit} 100")

@@ -80,6 +80,8 @@ fn susceptibility_at(step: Step) -> Text {
 
 fn allowed_rise(lab: Lab) -> Text { (lab.max_rise * 100).text().without_trailing_zeros() + "%" }
 
+pub fn paused(temperature: Int) -> Text { "Paused. The next reading is for {temperature} °C." }
+
 // Refuses a line at a terminal that has no editor, where it has to be typed afresh.
 pub fn refusal(reason: Str, has_discarded: Bool, temperature: Int) -> Text {
   with_notice("Not accepted: {reason}.", has_discarded)
