@@ -93,6 +93,15 @@ fn respond(edit session: Session, edit file: RecordFile?, temperature: Int, entr
   wording.reply(session)
 }
 
+// Returns the reply to a refused line at a terminal, and otherwise ends the run.
+fn refuse(edit keyboard: Keyboard, temperature: Int, reason: Str) -> Text {
+  // A file's next line was measured at a later temperature, so it can't stand in for this one.
+  if not keyboard.is_terminal { fail InputError { number: keyboard.line_number, reason } }
+  has_discarded = keyboard.discard_waiting()
+  wording.refusal(reason, has_discarded, temperature)
+}
+
+// Returns why the editor shouldn't submit a line, or none if it should.
 fn objection(session: Session, request: Request) -> Text? {
   match request {
     :enter(entry) => session.objection(entry)
@@ -106,28 +115,21 @@ fn converse(take session: Session, edit file: RecordFile?) {
     Keyboard.read_line never called and RecordFile.save never called
   }
 
-  is_typed = Terminal.is_terminal(:input)
   can_pause = file is not none
-  var keyboard = Keyboard(), line_number = 0
+  var keyboard = Keyboard()
   Console.print(wording.opening(session, can_pause))
   while session.awaited() is some(temperature) {
     invariant if (old session).awaited() is none { identical(session, old session) }
     invariant RecordFile.save never failed
+    invariant keyboard.is_terminal or respond never failed
+    invariant if keyboard.is_terminal { Terminal.is_terminal(:input) returned true }
 
     line = keyboard.read_line(typed => objection(session, Request.parse(typed, can_pause)))
-    line_number += 1
-    if not is_typed and line is some(text) and text.is_blank() { continue }
     :enter(entry) =
       Request.parse(line, can_pause) else return Console.print(wording.paused(temperature))
 
     reply = respond(edit session, edit file, temperature, entry) catch Refused(refused) {
-      // A file's next line was measured at a later temperature, so it can't stand in for this one.
-      if not is_typed {
-        fail InputError { number: line_number, reason: refused.reason }
-      }
-
-      has_discarded = keyboard.discard_waiting()
-      wording.refusal(refused.reason, has_discarded, temperature)
+      refuse(edit keyboard, temperature, refused.reason)
     }
 
     Console.print(reply)
