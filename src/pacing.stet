@@ -145,6 +145,7 @@ fn next_listed(lab: Lab, last: Celsius) -> Celsius? {
     }
   }
 
+  // The first one within reach leads to all of the later ones.
   prove every other in at..lab.include.size { lab.leads(lab.include[at], lab.include[other]) } by {
     each_leads_to_the_later(lab, at, other)
   }

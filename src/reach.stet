@@ -19,6 +19,7 @@ pub proof fn any_count_will_do(min_step: Int, max_step: Int, degrees: Int, count
 
   claim adds_up(min_step, max_step, degrees)
 
+  // The fewest steps are no more than `count`, so their smallest total fits too.
   prove degrees.ceil_div(max_step) <= count
 }
 
