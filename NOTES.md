@@ -32,11 +32,12 @@ These are the ones that neither SPEC.md nor README.md gives.
 - Susceptibilities are compared exactly, and a rise of exactly the limit is allowed. One with more
   than 12 digits before the point or 18 after it is refused, and never rounded. So is a
   `--max-rise` with more than 6 decimal places.
-- The lowest susceptibility goes by sign, so -14 is below -10, and it may be the room-temperature one.
-- A negative room-temperature susceptibility, such as a diamagnetic rock's, sets the limit by its size.
-  If it's zero, any rise stops the specimen.
-- The first magnetization can't be zero, or shorter than about 2.2e-308, where a float starts to lose
-  digits. A reading whose length or remaining fraction is too large for a float is refused too.
+- The lowest susceptibility goes by sign, so -14 is below -10, and it may be the room-temperature
+  one.
+- A negative room-temperature susceptibility, such as a diamagnetic rock's, sets the limit by its
+  size. If it's zero, any rise stops the specimen.
+- The first magnetization can't be zero, or shorter than about 2.2e-308, where a float starts to
+  lose digits. A reading whose length or remaining fraction is too large for a float is refused too.
 - Commas are refused, since they could be decimal points.
 - The console can't take an accepted reading back, since that could restart a stopped specimen. Only
   an edit of the record between runs can.
@@ -49,33 +50,33 @@ These are the ones that neither SPEC.md nor README.md gives.
 - A listed temperature is read as `--room` is, so `+0100` is 100.
 
 ### Input
-- In a file or a pipe, a line is blank if it has only white space, including Unicode's and zero-width
-  spaces. Lines after `done`, a stop or the oven's maximum are ignored, even bad ones.
-- A last line with no line break counts, so input that's cut off inside its last number is read as it
-  stands.
-- In the editor, several readings in one marked paste count as one line, which is refused. A tab in a
-  marked paste separates numbers.
+- In a file or a pipe, a line is blank if it has only white space, including Unicode's and
+  zero-width spaces. Lines after `done`, a stop or the oven's maximum are ignored, even bad ones.
+- A last line with no line break counts, so input that's cut off inside its last number is read as
+  it stands.
+- In the editor, several readings in one marked paste count as one line, which is refused. A tab in
+  a marked paste separates numbers.
 - Even `done`, `pause`, Ctrl-C or Ctrl-D is thrown away if it waits behind a refused line.
-- With `TERM=dumb` there's no editor or history. There, and between the editor's prompts, Ctrl-C also
-  drops lines that were typed ahead and not yet read.
-- At a terminal, `kill -INT` is ignored, since it can't be told from Ctrl-C. If the readings come from
-  a pipe or a file, either ends the program.
+- With `TERM=dumb` there's no editor or history, and a refused line is asked for again. There, and
+  between the editor's prompts, Ctrl-C also drops lines that were typed ahead and not yet read.
+- At a terminal, `kill -INT` is ignored, since it can't be told from Ctrl-C. If the readings come
+  from a pipe or a file, either ends the program.
 
 ### The record
-- Its settings are read as the command line's are, and compared by value, so 0.10 repeats 0.1. They're
-  written in their shortest form.
+- Its settings are read as the command line's are, and compared by value, so 0.10 repeats 0.1.
+  They're written in their shortest form.
 - A record without a list refuses `--include`. Between runs, a list can be added or changed by hand.
-- Blank lines may come before the settings, and a file with nothing else counts as empty. A last line
-  with no line break is refused even if it's blank.
-- It may have CR LF line ends and a byte-order mark, and its `done` may be in any case. Within a line,
-  only ASCII white space separates words, as at the console.
-- A specimen that was finished before its first reading resumes with `Finished by the technician.` in
-  place of "Measure at room temperature".
+- Blank lines may come before the settings, and a file with nothing else counts as empty. A last
+  line with no line break is refused even if it's blank.
+- It may have CR LF line ends and a byte-order mark, and its `done` may be in any case. Within a
+  line, only ASCII white space separates words, as at the console.
+- A specimen that was finished before its first reading resumes with `Finished by the technician.`
+  in place of "Measure at room temperature".
 - It has to be writable, even if its specimen is stopped or finished.
 - Options that can't work together create no record. If a new record's settings can't be saved, an
   empty file may be left, which counts as a missing one.
 - A record that's replaced during a run ends it at the next save, even if the new file is an exact
   copy. So may one that's only touched. `pause` saves nothing, so it doesn't notice.
 - A run that's killed between a save and its reply leaves that reading in the record.
-- A new record that's made through a link doesn't have its own folder synced, so it may not survive a
-  power cut.
+- A new record that's made through a link doesn't have its own folder synced, so it may not survive
+  a power cut.

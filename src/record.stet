@@ -9,8 +9,9 @@ pub data BadLine { number: Int, reason: Text }
 
 pub fn settings_line(lab: Lab) -> Text {
   include = if lab.include.is_empty() { "" } else { " --include {list_text(lab.include, ",")}" }
+  max_rise = lab.max_rise.text().without_trailing_zeros()
   "settings --room {lab.room} --oven-max {lab.oven_max} --min-step {lab.min_step} "
-    + "--max-step {lab.max_step} --max-rise {lab.max_rise.text().without_trailing_zeros()}{include}\n"
+    + "--max-step {lab.max_step} --max-rise {max_rise}{include}\n"
 }
 
 // Returns what to add for an entry that the console accepted when it asked for this temperature.
